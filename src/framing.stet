@@ -1,0 +1,69 @@
+// Finds the data blocks in a capture, and works out their check characters.
+
+pub const stx: u8 = 0x02
+pub const etx: u8 = 0x03
+
+// Where a data block lies in its capture. `start` is the offset of its STX. `end` is the offset of
+// its ETX, or if it was cut off, of the next STX or the end of the capture.
+pub data Block { start: Size, end: Size }
+
+// An STX that comes right after an ETX is a check character, so it opens nothing.
+pub spec fn opens_block(capture: [u8], at: Int) -> Bool {
+  0 <= at < capture.size and capture[at] == stx and (at == 0 or capture[at - 1] != etx)
+}
+
+pub spec fn is_block(capture: [u8], block: Block) -> Bool {
+  opens_block(capture, block.start)
+    and block.start < block.end <= capture.size
+    and (every at in block.start + 1..block.end { capture[at] != stx and capture[at] != etx })
+    and (block.end == capture.size or capture[block.end] == stx or capture[block.end] == etx)
+}
+
+// Whether a block starts at a byte depends only on that byte and the one before it, so no damage
+// further back can hide a block.
+pub fn find_blocks(capture: [u8]) -> List<Block> {
+  claim every block in result { is_block(capture, block) }
+  claim every at in 0..capture.size {
+    if opens_block(capture, at) {
+      any block in result { block.start == at }
+    }
+  }
+
+  claim every i in 1..result.size { result[i - 1].start < result[i].start }
+
+  var blocks = List<Block>()
+  for at, byte in capture {
+    if byte == stx and (at == 0 or capture[at - 1] != etx) {
+      blocks.push(Block { start: at, end: find_block_end(capture, at) })
+    }
+  }
+
+  blocks
+}
+
+fn find_block_end(capture: [u8], start: Size) -> Size {
+  require start < capture.size
+
+  var end = start + 1
+  while end < capture.size and capture[end] != stx and capture[end] != etx { end += 1 }
+  end
+}
+
+pub spec fn xor_of(bytes: [u8]) -> u8 {
+  last = bytes.last() else return 0
+  xor_of(bytes[..bytes.size - 1]) ^ last
+}
+
+// Takes the bytes after STX, up to and including ETX.
+pub fn check_character(covered: [u8]) -> u8 {
+  claim result == xor_of(covered)
+
+  var check: u8 = 0
+  for at, byte in covered {
+    invariant check == xor_of(covered[..at])
+
+    check ^= byte
+  }
+
+  check
+}
