@@ -1,0 +1,95 @@
+// Reads the registers in a data block, such as 1.8.0(001234.50*kWh).
+
+// Every part is a slice of the block, and is never converted to a number. The address is empty if
+// the meter sent none, as it does for a register's second value. `open` and `close` are the offsets
+// of the parentheses in the block.
+pub data Reading { address: [u8], value: [u8], unit: [u8]?, open: Size, close: Size }
+
+pub table Mistake | message: Str {
+  unprintable     | "a byte that isn't printable ASCII"
+  no_value        | "expected a value in parentheses"
+  unclosed        | "expected a closing parenthesis"
+  after_end       | "data after the closing !"
+}
+
+// `at` is an offset in the block.
+pub data Malformed { mistake: Mistake, at: Size }
+
+const separators = ascii_set("\r\n ")
+const address_bytes = ascii_set_where(c => c is ' '..='~' and c is not '(' | ')' | '!')
+
+// The standard also bans / and ! here, but meters send dates like 06/01/27 and units like m3/h.
+const value_bytes = ascii_set_where(c => c is ' '..='~' and c is not '(' | ')')
+
+// The block has this reading, byte for byte, and the value ends at the first asterisk.
+pub spec fn is_as_sent(block: [u8], reading: Reading) -> Bool {
+  Reading { address, value, unit, open, close } = reading
+  address.size <= open < close < block.size
+    and block[open - address.size..open] == address
+    and block[open] == '('
+    and block[close] == ')'
+    and (every at in open..close { block[at] != ')' })
+    and is_split(block[open + 1..close], value, unit)
+}
+
+spec fn is_split(inside: [u8], value: [u8], unit: [u8]?) -> Bool {
+  not value.has('*') and match unit {
+    some(sent) => inside == value + ['*'] + sent
+    none => inside == value
+  }
+}
+
+// There's one reading for each opening parenthesis, in order, and each is as it was sent.
+pub spec fn are_readings_of(block: [u8], readings: [Reading]) -> Bool {
+  (every reading in readings { is_as_sent(block, reading) })
+    and (every i in 1..readings.size { readings[i - 1].close < readings[i].open })
+    and (every at in 0..block.size {
+      if block[at] == '(' {
+        any reading in readings { reading.open == at }
+      }
+    })
+}
+
+// Takes the bytes between STX and ETX.
+pub fn parse(block: [u8]) -> List<Reading> {
+  claim if succeeds { are_readings_of(block, result) }
+
+  var readings = List<Reading>(), at = block.skip(0, separators)
+  while at < block.size and block[at] != '!' {
+    reading = parse_reading(block, at)
+    readings.push(reading)
+    at = block.skip(reading.close + 1, separators)
+  }
+
+  if at < block.size {
+    rest = block.skip(at + 1, separators)
+    if rest < block.size { fail Malformed { mistake: :after_end, at: rest } }
+  }
+
+  readings
+}
+
+fn parse_reading(block: [u8], start: Size) -> Reading {
+  require start <= block.size
+  claim if succeeds { is_as_sent(block, result) and start <= result.open }
+  claim if succeeds {
+    every at in start..=result.close {
+      if block[at] == '(' { at == result.open }
+    }
+  }
+
+  open = block.skip(start, address_bytes)
+  if block.get(open) != '(' { fail malformed(block, open, :no_value) }
+
+  close = block.skip(open + 1, value_bytes)
+  if block.get(close) != ')' { fail malformed(block, close, :unclosed) }
+
+  (value, unit) = block[open + 1..close].cut('*')
+  Reading { address: block[start..open], value, unit, open, close }
+}
+
+// Blames the byte at `at` if it has no place anywhere in a block, and otherwise the syntax.
+fn malformed(block: [u8], at: Size, mistake: Mistake) -> Malformed {
+  is_unprintable = block.get(at) is some(byte) and byte is not ' '..='~' | '\r' | '\n'
+  Malformed { mistake: if is_unprintable { :unprintable } else { mistake }, at }
+}
