@@ -1,0 +1,55 @@
+// Finds the line with which a meter names itself, such as /ISK5MT174-0001.
+
+const ack: u8 = 0x06
+const acknowledgement_size = 4
+
+// Line ends, and what an idle line leaves in a capture.
+const filler = ascii_set_where(c => c is 0 | '\r' | '\n' | ' ')
+
+// `start` is the offset of the line's slash.
+pub data Identification { start: Size, line: [u8] }
+
+// Takes all that precedes a block's STX. It reads backward from there, so that it doesn't matter
+// what's in front of the slash, which may be a check character or half of a line that was cut off.
+pub fn find(before: [u8]) -> Identification? {
+  claim if result is some(found) {
+    found.start + found.line.size < before.size
+      and before[found.start..found.start + found.line.size] == found.line
+  }
+
+  head = without_acknowledgement(before)
+  end = head.trim_end_chars(filler).size
+  if not head[end..].has('\n') { return none }
+
+  for start in reverse 0..end {
+    if head[start] is not ' '..='~' { break }
+    line = head[start..end]
+    if is_identification(line) { return Identification { start, line } }
+  }
+
+  none
+}
+
+// A capture of both directions has the reader's answer, such as ACK 050, before the data block.
+fn without_acknowledgement(before: [u8]) -> [u8] {
+  trimmed = before.trim_end_chars(filler)
+  if is_acknowledgement(trimmed.last_items(acknowledgement_size)) {
+    before[..trimmed.size - acknowledgement_size]
+  } else {
+    before
+  }
+}
+
+fn is_acknowledgement(bytes: [u8]) -> Bool {
+  bytes.size == acknowledgement_size
+    and bytes[0] == ack
+    and bytes[1..].all(byte => byte.is_digit() or byte.is_letter())
+}
+
+// A slash and the maker's three letters, unless they're the end of a unit, as in (500*imp/kWh).
+fn is_identification(line: [u8]) -> Bool {
+  line.size >= 4
+    and line[0] == '/'
+    and line[1..4].all(byte => byte.is_letter())
+    and line.first_where(byte => byte is '(' | ')') != ')'
+}
