@@ -1,0 +1,79 @@
+// Decodes a capture into messages, each of which gives all of its readings or none.
+import ./framing { Block, etx }
+import ./identification { Identification }
+import ./registers { Malformed, Reading }
+
+pub data Message { block: Block, meter: Identification?, outcome: Outcome }
+pub type Outcome = accepted(List<Reading>) | refused(Refusal)
+
+pub type Refusal =
+  | unverified(CheckFailure)
+  | no_identification
+  | malformed(Malformed)  // Its offset counts from the byte after STX.
+
+pub type CheckFailure = no_etx | no_check_character | mismatch(sent: u8, computed: u8)
+
+// The block ends with ETX, and the next byte is the exclusive-or of every byte after STX up to and
+// including that ETX.
+spec fn passes_check(capture: [u8], block: Block) -> Bool {
+  block.start < block.end < capture.size - 1
+    and capture[block.end] == etx
+    and capture[block.end + 1] == framing.xor_of(capture[block.start + 1..block.end + 1])
+}
+
+spec fn is_faithful(capture: [u8], message: Message) -> Bool {
+  block = message.block
+  match message.outcome {
+    :accepted(readings) => passes_check(capture, block)
+      and registers.are_readings_of(capture[block.start + 1..block.end], readings)
+    :refused(:unverified(_)) => not passes_check(capture, block)
+    :refused(_) => passes_check(capture, block)
+  }
+}
+
+pub fn decode(capture: [u8]) -> List<Message> {
+  claim every message in result {
+    framing.is_block(capture, message.block) and is_faithful(capture, message)
+  }
+
+  // No message is lost, whatever came before it, and none is given twice.
+  claim every at in 0..capture.size {
+    if framing.opens_block(capture, at) {
+      any message in result { message.block.start == at }
+    }
+  }
+
+  claim every i in 1..result.size { result[i - 1].block.start < result[i].block.start }
+
+  framing.find_blocks(capture).map(block => decode_message(capture, block))
+}
+
+fn decode_message(capture: [u8], block: Block) -> Message {
+  require block.start < block.end <= capture.size
+  claim result.block == block and is_faithful(capture, result)
+
+  meter = identification.find(capture[..block.start])
+  if check_failure(capture, block) is some(failure) {
+    return Message { block, meter, outcome: :refused(:unverified(failure)) }
+  }
+
+  if meter is none {
+    return Message { block, meter, outcome: :refused(:no_identification) }
+  }
+
+  readings = registers.parse(capture[block.start + 1..block.end]) catch malformed {
+    return Message { block, meter, outcome: :refused(:malformed(malformed)) }
+  }
+
+  Message { block, meter, outcome: :accepted(readings) }
+}
+
+fn check_failure(capture: [u8], block: Block) -> CheckFailure? {
+  require block.start < block.end
+  claim (result is none) == passes_check(capture, block)
+
+  if capture.get(block.end) != etx { return :no_etx }
+  sent = capture.get(block.end + 1) else return :no_check_character
+  computed = framing.check_character(capture[block.start + 1..block.end + 1])
+  if sent == computed { none } else { :mismatch(sent, computed) }
+}

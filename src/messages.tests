@@ -1,0 +1,72 @@
+import ./samples { data_block, readout, readout_with_check }
+
+const first_meter = "/ISK5MT174"
+const first_data = "1.8.0(0012.50*kWh)\r\nC.3(500*imp/kWh)\r\n0.9.1(120000)\r\n!\r\n"
+const second_meter = "/LGZ4ZMD"
+
+fn first() -> List<u8> { readout(first_meter, first_data) }
+fn second() -> List<u8> { readout(second_meter, "2.8.0(007)\r\n!\r\n") }
+
+// The meter of each message that gave readings.
+fn accepted_meters(capture: [u8]) -> List<Text> {
+  decode(capture).filter(message => message.outcome is :accepted(_)).map(message => {
+    meter = message.meter else panic("a message was accepted with no identification")
+    meter.line.utf8_lossy()
+  })
+}
+
+fn refusals(capture: [u8]) -> List<Refusal> {
+  decode(capture).filter_map(message => if message.outcome is :refused(why) { why } else { none })
+}
+
+test "good readouts are accepted in order" {
+  expect accepted_meters(first() + second()) == ["/ISK5MT174", "/LGZ4ZMD"]
+}
+
+test "each refusal has its reason" {
+  whole = readout(first_meter, "!\r\n")
+  unchecked = whole[..whole.size - 1]
+  expect refusals(whole[..whole.size - 2]) == [:unverified(:no_etx)]
+  expect refusals(unchecked) == [:unverified(:no_check_character)]
+  expect refusals(concat([unchecked, "x"])) == [:unverified(:mismatch('x', 0x25))]
+  expect refusals(data_block("1.8.0(1)")) == [:no_identification]
+  expect refusals(readout(first_meter, "a(1)b(2"))
+    == [:malformed(Malformed { mistake: :unclosed, at: 7 })]
+}
+
+test "no right check character loses either message" {
+  capture = readout_with_check(first_meter, u8(each(0..128))) + second()
+  expect accepted_meters(capture) == ["/ISK5MT174", "/LGZ4ZMD"] and refusals(capture) == []
+}
+
+test "no wrong check character is accepted, or loses the next message" {
+  var damaged = first()
+  damaged[damaged.size - 1] ^= u8(each(1..256))
+  expect accepted_meters(damaged + second()) == ["/LGZ4ZMD"]
+  expect refusals(damaged + second()) is [:unverified(:mismatch(_, _))]
+}
+
+test "a message that's cut off anywhere gives nothing, and doesn't lose the next" {
+  whole = first()
+  expect accepted_meters(concat([whole[..each(0..whole.size)], second()])) == ["/LGZ4ZMD"]
+}
+
+test "a capture that starts anywhere in a message doesn't lose the next" {
+  whole = readout_with_check(first_meter, each(0x02, 0x03, 0x06, '\n', '/'))
+  expect accepted_meters(concat([whole[each(1..whole.size)..], second()])) == ["/LGZ4ZMD"]
+}
+
+test "a block with any one byte changed gives nothing, and doesn't lose the next message" {
+  at = each(first_meter.size + 2..first().size)
+  for flipped in 1..256 {
+    var damaged = first()
+    damaged[at] ^= u8(flipped)
+    expect accepted_meters(damaged + second()) == ["/LGZ4ZMD"]
+  }
+}
+
+test "an added NUL passes the check, but still gives nothing" {
+  at = each(0..=first_data.size)
+  data = concat([first_data[..at], [0], first_data[at..]])
+  expect refusals(readout(first_meter, data)) is [:malformed(_)]
+}
