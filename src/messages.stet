@@ -13,6 +13,9 @@ pub type Refusal =
 
 pub type CheckFailure = no_etx | no_check_character | mismatch(sent: u8, computed: u8)
 
+// The offset of the identification line, or of STX if there's no such line.
+pub fn Message.start(self) -> Size { @meter?.start else @block.start }
+
 // The block ends with ETX, and the next byte is the exclusive-or of every byte after STX up to and
 // including that ETX.
 spec fn passes_check(capture: [u8], block: Block) -> Bool {
