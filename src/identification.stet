@@ -4,7 +4,7 @@ const ack: u8 = 0x06
 const acknowledgement_size = 4
 
 // Line ends, and what an idle line leaves in a capture.
-const filler = ascii_set_where(c => c is 0 | '\r' | '\n' | ' ')
+pub const filler = ascii_set_where(c => c is 0 | '\r' | '\n' | ' ')
 
 // `start` is the offset of the line's slash.
 pub data Identification { start: Size, line: [u8] }

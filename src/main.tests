@@ -59,6 +59,26 @@ test "each problem has its own words" with scenarios {
   })
 }
 
+test "requests, acknowledgements and filler aren't problems" with scenarios {
+  capture = concat(["\0/?!\r\n/ISK5\r\n", [0x06], "050\r\n", good()[7..], "\r\n"])
+  with_tool(() => {
+    expect run_command("", input: capture)
+      == CommandResult { stdout: good_table("standard input", 1, 6) }
+  })
+}
+
+test "the remains of readouts are reported, before and after a good one" with scenarios {
+  with_tool(() => {
+    write_file("in", concat([good()[8..], good(), "/LGZ4\r\n"]))
+    expect run_command("in") == CommandResult {
+      exit_code: 1,
+      stdout: good_table("in", 1, 17),
+      stderr: "readout: in: at byte 0: skipped 17 bytes outside any message\n"
+        + "readout: in: at byte 42: skipped 7 bytes outside any message\n",
+    }
+  })
+}
+
 test "a bad file doesn't stop the others, and sets the exit code" with scenarios {
   with_tool(() => {
     write_file("good", good())

@@ -16,6 +16,15 @@ pub type CheckFailure = no_etx | no_check_character | mismatch(sent: u8, compute
 // The offset of the identification line, or of STX if there's no such line.
 pub fn Message.start(self) -> Size { @meter?.start else @block.start }
 
+// The offset after the check character, or where the message was cut off.
+pub fn Message.end(self) -> Int {
+  match @outcome {
+    :refused(:unverified(:no_etx)) => @block.end
+    :refused(:unverified(:no_check_character)) => @block.end + 1
+    else => @block.end + 2
+  }
+}
+
 // The block ends with ETX, and the next byte is the exclusive-or of every byte after STX up to and
 // including that ETX.
 spec fn passes_check(capture: [u8], block: Block) -> Bool {

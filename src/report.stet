@@ -2,15 +2,32 @@
 import unicode
 import ./messages { Message, Refusal }
 import ./registers { Reading }
+import ./strays
 
 pub type Item = readout(heading: Text, table: Text) | problem(Text)
 
 pub fn describe(capture: [u8]) -> List<Item> {
-  var items = List<Item>()
+  var items = List<Item>(), described = 0
   decoded = messages.decode(capture)
-  for index, message in decoded { items.push(describe_message(index + 1, message)) }
+  for index, message in decoded {
+    if describe_gap(capture, described, message.start()) is some(item) { items.push(item) }
+    items.push(describe_message(index + 1, message))
+    described = message.end()
+  }
+
+  if describe_gap(capture, described, capture.size) is some(item) { items.push(item) }
   if decoded.is_empty() { items.push(:problem("no readout found")) }
   items
+}
+
+fn describe_gap(capture: [u8], start: Int, end: Int) -> Item? {
+  // A message that was cut off runs on into the next one's identification line.
+  if start > end { return none }
+
+  stray = try strays.find(capture[start..end])
+  :problem(
+    "at byte {end - stray.size}: skipped {stray.size.with_noun("byte", "bytes")} outside any message"
+  )
 }
 
 fn describe_message(number: Int, message: Message) -> Item {
