@@ -1,4 +1,4 @@
-import ./samples { readout, readout_with_check }
+import ./samples { data_block, readout, readout_with_check }
 
 // Writes a T for each table, and a ! for each problem.
 fn outline(capture: [u8]) -> Text {
@@ -26,4 +26,90 @@ test "a message that lost its start is reported" {
   // What's left of the identification line is stray, and then the block is refused as well.
   problems = if at < "/LGZ4ZMD".size { "!!" } else { "!" }
   expect outline(concat([good(), whole[at..], good()])) == "T{problems}T"
+}
+
+table Address | text: Str {
+  energy      | "1.8.0"
+  billing     | "1-0:1.8.0*01"
+  omitted     | ""
+}
+
+table Unit | text: Str {
+  energy   | "kWh"
+  flow     | "m3/h"
+}
+
+type Register { address: Address, zeros: Bool, number: u16, unit: Unit?, ends_line: Bool }
+type Fate = intact | wrong_check(u8) | cut_off(u16)
+type Sent { meter: u8, registers: List<Register>, both_directions: Bool, fate: Fate }
+
+fn Register.value(self) -> Text {
+  if @zeros { "00{@number}.10" } else { "{@number}" }
+}
+
+fn Sent.bytes(self) -> List<u8> {
+  var data = ""
+  for register in @registers {
+    unit = if register.unit is some(sent) { "*{sent.text}" } else { "" }
+    data.add("{register.address.text}({register.value()}{unit})")
+    if register.ends_line { data.add("\r\n") }
+  }
+
+  line = "/ABC5M{@meter}\r\n"
+  opening = if @both_directions {
+    concat(["/?!\r\n", line, [6], "050\r\n"])
+  } else {
+    concat([line])
+  }
+
+  var bytes = opening + data_block("{data}!\r\n")
+  match @fate {
+    :intact => {}
+    :wrong_check(bits) => bytes[bytes.size - 1] ^= max(bits, 1)
+
+    // This drops at least ETX and the check character, or the next byte might pass for the check.
+    :cut_off(size) => bytes.truncate(Int(size) % (bytes.size - 1))
+  }
+
+  bytes
+}
+
+// The words of the heading's end and of the table, whatever their spacing.
+fn Sent.expected_words(self) -> List<Text> {
+  var words: List<Text> = ["/ABC5M{@meter}", "ADDRESS", "VALUE", "UNIT"]
+  for register in @registers {
+    if register.address is not :omitted { words.push(register.address.text) }
+    words.push(register.value())
+    if register.unit is some(unit) { words.push(unit.text) }
+  }
+
+  words
+}
+
+test "the tables hold just what the intact messages sent" (session: List<Sent>) {
+  var shown = List<List<Text>>()
+  for item in describe(session.flat_map(sent => sent.bytes())) {
+    :readout(heading, table) = item else continue
+    shown.push("{try heading.cut_text(" from ").1} {table}".words().map(word => "{word}"))
+  }
+
+  expect shown == session.filter(sent => sent.fate is :intact).map(sent => sent.expected_words())
+}
+
+table Scrap | bytes: [u8] {
+  stx       | [0x02]
+  etx       | [0x03]
+  ack       | [0x06]
+  line      | "/ABC5\r\n"
+  request   | "/?!"
+  open      | "1.8.0("
+  unit      | "/kWh)"
+  line_end  | "\r\n"
+}
+
+test "no noise before a good readout loses it" (scraps: List<Scrap>, noise: List<u8>) {
+  before = scraps.flat_map(scrap => copy scrap.bytes) + noise
+  :readout(heading, table) = try describe(before + good()).last() else panic("it was lost")
+  expect heading.ends_with("at byte {before.size} from /LGZ4ZMD")
+  expect table == "ADDRESS  VALUE  UNIT\n2.8.0    007    kWh\n"
 }
