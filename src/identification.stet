@@ -21,10 +21,15 @@ pub fn find(before: [u8]) -> Identification? {
   end = head.trim_end_chars(filler).size
   if not head[end..].has('\n') { return none }
 
+  // A slash inside parentheses is part of a reading, as in (500*imp/kWh).
+  var is_in_parentheses = false
   for start in reverse 0..end {
-    if head[start] is not ' '..='~' { break }
+    byte = head[start]
+    if byte is not ' '..='~' { break }
+    if byte is '(' | ')' { is_in_parentheses = byte == ')' }
+
     line = head[start..end]
-    if is_identification(line) { return Identification { start, line } }
+    if not is_in_parentheses and starts_with_maker(line) { return Identification { start, line } }
   }
 
   none
@@ -46,10 +51,7 @@ fn is_acknowledgement(bytes: [u8]) -> Bool {
     and bytes[1..].all(byte => byte.is_digit() or byte.is_letter())
 }
 
-// A slash and the maker's three letters, unless they're the end of a unit, as in (500*imp/kWh).
-fn is_identification(line: [u8]) -> Bool {
-  line.size >= 4
-    and line[0] == '/'
-    and line[1..4].all(byte => byte.is_letter())
-    and line.first_where(byte => byte is '(' | ')') != ')'
+// A slash and the maker's three letters.
+fn starts_with_maker(line: [u8]) -> Bool {
+  line.size >= 4 and line[0] == '/' and line[1..4].all(byte => byte.is_letter())
 }

@@ -1,0 +1,32 @@
+#!/bin/sh
+# Runs large and awkward captures through the built program, $PROGRAM. A search that went back over
+# earlier bytes for each message would run into the time limit.
+set -eu
+
+# Prints a printf format 2^N times.
+repeat() {
+  printf "$1" > piece
+  for _ in $(seq "$2"); do cat piece piece > doubled; mv doubled piece; done
+  cat piece
+}
+
+# Decodes the file `in`, and checks the exit code and the numbers of readings and of problems.
+expect_result() {
+  code=0
+  timeout 60 "$PROGRAM" in > out 2> err || code=$?
+  result="$code $(grep -c kWh out || true) $(grep -c '' err || true)"
+  [ "$result" = "$2" ] || { echo "$1: expected '$2', but got '$result'"; exit 1; }
+}
+
+repeat '/LGZ4\r\n\0021.8.0(007.50*kWh)\r\n!\r\n\003\170' 18 > in
+expect_result "many readouts" "0 262144 0"
+
+# An even number of equal lines leaves the check character as that of the end line alone.
+{ printf '/LGZ4\r\n\002'; repeat '1.8.0(007.50*kWh)\r\n' 18; printf '!\r\n\003%%'; } > in
+expect_result "one long readout" "0 262144 0"
+
+repeat '\002' 17 > in
+expect_result "nothing but STX" "1 0 131072"
+
+{ repeat '/kWh' 20; printf ')\r\n\002'; } > in
+expect_result "a long line of false identifications" "1 0 2"
