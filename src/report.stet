@@ -7,6 +7,10 @@ import ./strays
 pub type Item = readout(heading: Text, table: Text) | problem(Text)
 
 pub fn describe(capture: [u8]) -> List<Item> {
+  // No capture, however damaged, crashes or hangs the decoder.
+  claim never panics
+  claim terminates
+
   var items = List<Item>(), described = 0
   decoded = messages.decode(capture)
   for index, message in decoded {
