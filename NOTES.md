@@ -17,3 +17,20 @@
 4. A reading shows a unit only if the meter sent that unit with that value.
 5. A readout's table has all of its readings, under the name of the meter that sent them.
 6. If any of a capture couldn't be decoded, I'm told, and the exit code isn't 0.
+
+## Other rules that a user would notice
+- An identification line is a slash, three letters and any printable text, up to a line end. If a
+  line has several such slashes outside parentheses, it starts at the last.
+- Between that line and STX there may be one acknowledgement (ACK and three letters or digits) and
+  filler (NUL, CR, LF and spaces). Anything else there leaves the block with no identification.
+- Requests (`/?!` and `/?ADDRESS!`) and filler between messages are skipped silently. Any other
+  bytes there are reported as stray, including programming mode's commands and sign-off.
+- An STX inside a block cuts that block off, and starts the next message.
+- Readings may be separated by CR, LF, spaces or nothing. The closing `!` may be missing, but
+  nothing except those separators may follow it.
+- A block with any byte other than printable ASCII, CR and LF is refused.
+- Addresses, values and units have no limit on their length, and may be empty. Values and units may
+  hold `/` and `!`. A unit is all that follows the first asterisk, even if that has another.
+- Registers are shown in the order sent, and one that's sent twice is shown twice.
+- Messages are numbered from 1 in each capture, counting the refused ones.
+- When several exit codes apply, the highest is used. A closed output pipe ends the run with 141.
