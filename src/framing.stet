@@ -59,11 +59,7 @@ pub fn check_character(covered: [u8]) -> u8 {
   claim result == xor_of(covered)
 
   var check: u8 = 0
-  for at, byte in covered {
-    invariant check == xor_of(covered[..at])
-
-    check ^= byte
-  }
+  for byte in covered { check ^= byte }
 
   check
 }
