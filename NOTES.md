@@ -8,6 +8,11 @@
   damage, such as an added NUL, so a block that doesn't parse isn't trusted in part.
 - **Do captures keep the parity bit?** The spec takes the check over whole bytes, so all eight bits
   count and none is stripped. A capture of a 7E1 line that was made as 8N1 gives only errors.
+- **Is `/kWh` after `C.3(500*imp` a unit or a meter?** The same bytes could be a reading that lost
+  its end, or a message that was cut off and then a meter of that name, so rules 2 and 5 can't both
+  hold for every name. Inside an open parenthesis, a line counts only if it has the usual form: its
+  first letter is a capital, and a digit, a capital or a space follows the three letters. So there a
+  meter called `/abc5` is refused, and a unit such as `/KVARH` still passes for a meter.
 
 ## Rules that must always hold
 1. I never see a reading from a message whose check character is wrong or missing.

@@ -1,4 +1,5 @@
 // Finds the line with which a meter names itself, such as /ISK5MT174-0001.
+import ./framing { etx }
 
 const ack: u8 = 0x06
 const acknowledgement_size = 4
@@ -29,7 +30,12 @@ pub fn find(before: [u8]) -> Identification? {
     if byte is '(' | ')' { is_in_parentheses = byte == ')' }
 
     line = head[start..end]
-    if not is_in_parentheses and starts_with_maker(line) { return Identification { start, line } }
+    if is_in_parentheses or not starts_with_maker(line) { continue }
+
+    // A reading that was cut off has lost its closing parenthesis, so there only the line's form
+    // tells the rest of a unit, such as /kWh, from the next meter's name.
+    if not has_usual_form(line) and ends_inside_reading(head[..start]) { return none }
+    return Identification { start, line }
   }
 
   none
@@ -54,4 +60,19 @@ fn is_acknowledgement(bytes: [u8]) -> Bool {
 // A slash and the maker's three letters.
 fn starts_with_maker(line: [u8]) -> Bool {
   line.size >= 4 and line[0] == '/' and line[1..4].all(byte => byte.is_letter())
+}
+
+// The maker starts with a capital, and is followed by the character that gives the baud rate.
+fn has_usual_form(line: [u8]) -> Bool {
+  line.size >= 5 and line[1] is 'A'..='Z' and line[4] is '0'..='9' | 'A'..='Z' | ' '
+}
+
+// Whether the last line has a parenthesis that's still open, and isn't a check character.
+fn ends_inside_reading(bytes: [u8]) -> Bool {
+  for at in reverse 0..bytes.size {
+    if bytes[at] == '(' { return at == 0 or bytes[at - 1] != etx }
+    if bytes[at] == ')' or bytes[at] is not ' '..='~' { break }
+  }
+
+  false
 }

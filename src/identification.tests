@@ -31,3 +31,19 @@ test "nothing else passes for an identification line" {
 test "an earlier meter's line isn't used for a later block" {
   expect found("/ISK5MT\r\n{each("/?!", "LGZ4ZMD", "1.8.0(1)")}\r\n") == none
 }
+
+test "the rest of a unit that was cut off isn't a meter's name" {
+  expect found("C.3(500*imp{each("/kWh", "/kvarh", "/MWh", "/MVArh", "/KWH/d", "/kWh4Z")}\r\n")
+    == none
+}
+
+test "a meter's name is found inside a reading that was cut off" {
+  line = each("/ISk5MT174-0001", "/Ene5T210", "/KAM MC", "/LUGCUH50")
+  expect found("C.3(500*imp{line}\r\n") == line
+}
+
+test "a name of an unusual form is found anywhere but inside a reading" {
+  line = each("/ABC", "/abc5", "/ABCd")
+  expect found("{each("", "C.3(500)", "C.3(500\r\n")}{line}\r\n") == line
+  expect found(concat(["C.3(500)", [0x03, u8(each(0..256))], line, "\r\n"])) == line
+}

@@ -70,3 +70,9 @@ test "an added NUL passes the check, but still gives nothing" {
   data = concat([first_data[..at], [0], first_data[at..]])
   expect refusals(readout(first_meter, data)) is [:malformed(_)]
 }
+
+test "a block that lost its identification isn't credited to a unit in the block before" {
+  head = concat(["/ABC5\r\n", [0x02], "C.3(500*imp/kWh"])
+  capture = concat([head, second()[each(1..=second_meter.size + 2)..]])
+  expect refusals(capture) == [:unverified(:no_etx), :no_identification]
+}
