@@ -10,35 +10,122 @@ pub const filler = ascii_set_where(c => c is 0 | '\r' | '\n' | ' ')
 // `start` is the offset of the line's slash.
 pub data Identification { start: Size, line: [u8] }
 
+pub spec fn is_filler(byte: u8) -> Bool { byte is 0 | '\r' | '\n' | ' ' }
+
+spec fn is_idle(bytes: [u8], from: Int, to: Int) -> Bool {
+  0 <= from <= to <= bytes.size and every at in from..to { is_filler(bytes[at]) }
+}
+
+// From `from` on, there's nothing but an acknowledgement and filler.
+spec fn is_acknowledged(before: [u8], from: Int) -> Bool {
+  from >= 0
+    and is_idle(before, from + 4, before.size)
+    and before[from] == 0x06
+    and every at in from + 1..from + 4 { before[at] is '0'..='9' | 'A'..='Z' | 'a'..='z' }
+}
+
+// The text ends at `end`. Then come filler with a line feed in it, and at most an acknowledgement.
+spec fn ends_last_line(before: [u8], end: Int) -> Bool {
+  0 < end < before.size and not is_filler(before[end - 1]) and any next in end..=before.size {
+    is_idle(before, end, next)
+      and (any at in end..next { before[at] == '\n' })
+      and (next == before.size or is_acknowledged(before, next))
+  }
+}
+
+// The next parenthesis on the line is a closing one.
+spec fn is_closed_later(before: [u8], start: Int, end: Int) -> Bool {
+  0 <= start and end <= before.size and any close in start..end {
+    before[close] == ')' and every at in start..close { before[at] != '(' }
+  }
+}
+
+// The previous parenthesis on the line is an opening one, and isn't a check character.
+spec fn is_opened_earlier(before: [u8], start: Int) -> Bool {
+  start <= before.size and any open in 0..start {
+    before[open] == '('
+      and (open == 0 or before[open - 1] != etx)
+      and every at in open + 1..start { before[at] is ' '..='~' and before[at] is not '(' | ')' }
+  }
+}
+
+spec fn may_start_line(before: [u8], start: Int, end: Int) -> Bool {
+  0 <= start
+    and start + 4 <= end <= before.size
+    and before[start] == '/'
+    and (every at in start + 1..start + 4 { before[at] is 'A'..='Z' | 'a'..='z' })
+    and not is_closed_later(before, start, end)
+}
+
+// `before` is all that precedes a block's STX, and `start..end` is that block's identification
+// line.
+pub spec fn identifies(before: [u8], start: Int, end: Int) -> Bool {
+  ends_last_line(before, end)
+    and may_start_line(before, start, end)
+    and (every at in start..end { before[at] is ' '..='~' })
+    and (every later in start + 1..end { not may_start_line(before, later, end) })
+    and (not is_opened_earlier(before, start)
+      or (start + 4 < end
+        and before[start + 1] is 'A'..='Z'
+        and before[start + 4] is '0'..='9' | 'A'..='Z' | ' '))
+}
+
+// `meter` is the block's one identification line, whole, and is none only if there's no such line.
+pub spec fn is_meter_of(before: [u8], meter: Identification?) -> Bool {
+  (if meter is some(found) {
+    identifies(before, found.start, found.start + found.line.size)
+      and before[found.start..found.start + found.line.size] == found.line
+  })
+    and every start in 0..before.size {
+      every end in 0..before.size {
+        if identifies(before, start, end) {
+          meter is some(found) and found.start == start and found.line.size == end - start
+        }
+      }
+    }
+}
+
 // Takes all that precedes a block's STX. It reads backward from there, so that it doesn't matter
 // what's in front of the slash, which may be a check character or half of a line that was cut off.
 pub fn find(before: [u8]) -> Identification? {
-  claim if result is some(found) {
-    found.start + found.line.size < before.size
-      and before[found.start..found.start + found.line.size] == found.line
-  }
+  claim is_meter_of(before, result)
 
-  head = without_acknowledgement(before)
-  end = head.trim_end_chars(filler).size
-  if not head[end..].has('\n') { return none }
+  end = try find_line_end(before)
 
   // A slash inside parentheses is part of a reading, as in (500*imp/kWh).
   var is_in_parentheses = false
   for start in reverse 0..end {
-    byte = head[start]
+    invariant is_in_parentheses == is_closed_later(before, start, end)
+    invariant every at in start..end { before[at] is ' '..='~' }
+    invariant every later in start..end { not may_start_line(before, later, end) }
+
+    byte = before[start]
     if byte is not ' '..='~' { break }
     if byte is '(' | ')' { is_in_parentheses = byte == ')' }
 
-    line = head[start..end]
+    line = before[start..end]
     if is_in_parentheses or not starts_with_maker(line) { continue }
 
     // A reading that was cut off has lost its closing parenthesis, so there only the line's form
     // tells the rest of a unit, such as /kWh, from the next meter's name.
-    if not has_usual_form(line) and ends_inside_reading(head[..start]) { return none }
+    if not has_usual_form(line) and is_inside_reading(before, start) { return none }
     return Identification { start, line }
   }
 
   none
+}
+
+fn find_line_end(before: [u8]) -> Size? {
+  claim if result is some(end) { ends_last_line(before, end) }
+  claim every end in 4..before.size {
+    if ends_last_line(before, end) and (every at in end - 4..end { before[at] != ack }) {
+      result == end
+    }
+  }
+
+  head = without_acknowledgement(before)
+  end = head.trim_end_chars(filler).size
+  if end > 0 and head[end..].has('\n') { end } else { none }
 }
 
 // A capture of both directions has the reader's answer, such as ACK 050, before the data block.
@@ -67,11 +154,14 @@ fn has_usual_form(line: [u8]) -> Bool {
   line.size >= 5 and line[1] is 'A'..='Z' and line[4] is '0'..='9' | 'A'..='Z' | ' '
 }
 
-// Whether the last line has a parenthesis that's still open, and isn't a check character.
-fn ends_inside_reading(bytes: [u8]) -> Bool {
-  for at in reverse 0..bytes.size {
-    if bytes[at] == '(' { return at == 0 or bytes[at - 1] != etx }
-    if bytes[at] == ')' or bytes[at] is not ' '..='~' { break }
+// Whether a parenthesis on this line is still open at `start`, and isn't a check character.
+fn is_inside_reading(before: [u8], start: Size) -> Bool {
+  require start <= before.size
+  claim result == is_opened_earlier(before, start)
+
+  for at in reverse 0..start {
+    if before[at] == '(' { return at == 0 or before[at - 1] != etx }
+    if before[at] == ')' or before[at] is not ' '..='~' { break }
   }
 
   false

@@ -37,15 +37,21 @@ spec fn is_faithful(capture: [u8], message: Message) -> Bool {
   block = message.block
   match message.outcome {
     :accepted(readings) => passes_check(capture, block)
+      and message.meter is not none
       and registers.are_readings_of(capture[block.start + 1..block.end], readings)
     :refused(:unverified(_)) => not passes_check(capture, block)
-    :refused(_) => passes_check(capture, block)
+    :refused(:no_identification) => passes_check(capture, block) and message.meter is none
+    :refused(:malformed(_)) => passes_check(capture, block)
   }
 }
 
 pub fn decode(capture: [u8]) -> List<Message> {
   claim every message in result {
     framing.is_block(capture, message.block) and is_faithful(capture, message)
+  }
+
+  claim every message in result {
+    identification.is_meter_of(capture[..message.block.start], message.meter)
   }
 
   // No message is lost, whatever came before it, and none is given twice.
@@ -63,6 +69,7 @@ pub fn decode(capture: [u8]) -> List<Message> {
 fn decode_message(capture: [u8], block: Block) -> Message {
   require block.start < block.end <= capture.size
   claim result.block == block and is_faithful(capture, result)
+  claim identification.is_meter_of(capture[..block.start], result.meter)
 
   meter = identification.find(capture[..block.start])
   if check_failure(capture, block) is some(failure) {
