@@ -8,6 +8,11 @@
   damage, such as an added NUL, so a block that doesn't parse isn't trusted in part.
 - **Do captures keep the parity bit?** The spec takes the check over whole bytes, so all eight bits
   count and none is stripped. A capture of a 7E1 line that was made as 8N1 gives only errors.
+- **Whose is a slash that's both the right check character and the start of the next message?** If
+  it starts a whole request or the next block's identification line, the capture has lost one of two
+  slashes, and nothing says which. The first message is then refused as having no check character,
+  and the second is shown. That keeps rules 1 and 2 either way, but refuses an intact message if the
+  loss was the second's. Any other byte after ETX is taken as the check character.
 - **Is `/kWh` after `C.3(500*imp` a unit or a meter?** The same bytes could be a reading that lost
   its end, or a message that was cut off and then a meter of that name, so rules 2 and 5 can't both
   hold for every name. Inside an open parenthesis, a line counts only if it has the usual form: its

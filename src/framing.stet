@@ -34,14 +34,15 @@ pub fn find_blocks(capture: [u8]) -> List<Block> {
   var blocks = List<Block>()
   for at, byte in capture {
     if byte == stx and (at == 0 or capture[at - 1] != etx) {
-      blocks.push(Block { start: at, end: find_block_end(capture, at) })
+      blocks.push(Block { start: at, end: find_delimiter(capture, at) })
     }
   }
 
   blocks
 }
 
-fn find_block_end(capture: [u8], start: Size) -> Size {
+// Returns the offset of the first STX or ETX after `start`, or the capture's size if there's none.
+pub fn find_delimiter(capture: [u8], start: Size) -> Size {
   require start < capture.size
 
   var end = start + 1

@@ -59,6 +59,20 @@ test "each problem has its own words" with scenarios {
   })
 }
 
+test "a capture that's one byte short isn't taken for two readouts" with scenarios {
+  first = readout("/ABC5", "C.1(0`)\r\n!\r\n")
+  expect first.last() == '/'
+  with_tool(() => {
+    write_file("in", concat([first[..first.size - 1], good()]))
+    expect run_command("in") == CommandResult {
+      exit_code: 1,
+      stdout: good_table("in", 2, 21),
+      stderr: "readout: in: message 1 at byte 0 from /ABC5: refused: "
+        + "cut off before the check character\n",
+    }
+  })
+}
+
 test "requests, acknowledgements and filler aren't problems" with scenarios {
   capture = concat(["\0/?!\r\n/ISK5\r\n", [0x06], "050\r\n", good()[7..], "\r\n"])
   with_tool(() => {

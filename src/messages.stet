@@ -1,7 +1,8 @@
 // Decodes a capture into messages, each of which gives all of its readings or none.
-import ./framing { Block, etx }
+import ./framing { Block, etx, stx }
 import ./identification { Identification }
 import ./registers { Malformed, Reading }
+import ./strays
 
 pub data Message { block: Block, meter: Identification?, outcome: Outcome }
 pub type Outcome = accepted(List<Reading>) | refused(Refusal)
@@ -25,12 +26,22 @@ pub fn Message.end(self) -> Int {
   }
 }
 
+// The byte at `at` is the slash of a request, or of some block's identification line.
+spec fn opens_message(capture: [u8], at: Int) -> Bool {
+  (any end in 0..=capture.size { strays.is_request(capture, at, end) })
+    or any opening in 0..capture.size {
+      capture[opening] == stx
+        and any end in 0..opening { identification.identifies(capture[..opening], at, end) }
+    }
+}
+
 // The block ends with ETX, and the next byte is the exclusive-or of every byte after STX up to and
-// including that ETX.
+// including that ETX. That byte doesn't belong to the next message.
 spec fn passes_check(capture: [u8], block: Block) -> Bool {
   block.start < block.end < capture.size - 1
     and capture[block.end] == etx
     and capture[block.end + 1] == framing.xor_of(capture[block.start + 1..block.end + 1])
+    and not opens_message(capture, block.end + 1)
 }
 
 spec fn is_faithful(capture: [u8], message: Message) -> Bool {
@@ -63,6 +74,12 @@ pub fn decode(capture: [u8]) -> List<Message> {
 
   claim every i in 1..result.size { result[i - 1].block.start < result[i].block.start }
 
+  // No byte is part of two messages, unless the first was cut off before its ETX.
+  claim every i in 1..result.size {
+    result[i - 1].outcome is :refused(:unverified(:no_etx))
+      or result[i - 1].end() <= result[i].start()
+  }
+
   framing.find_blocks(capture).map(block => decode_message(capture, block))
 }
 
@@ -93,6 +110,21 @@ fn check_failure(capture: [u8], block: Block) -> CheckFailure? {
 
   if capture.get(block.end) != etx { return :no_etx }
   sent = capture.get(block.end + 1) else return :no_check_character
+  if starts_next_message(capture, block.end + 1) { return :no_check_character }
+
   computed = framing.check_character(capture[block.start + 1..block.end + 1])
   if sent == computed { none } else { :mismatch(sent, computed) }
+}
+
+// If a slash after ETX begins a request or the next block's identification line, the capture has
+// lost a byte. That may have been the check character, so even a slash that matches can't be it.
+fn starts_next_message(capture: [u8], at: Size) -> Bool {
+  require at < capture.size
+  claim result == opens_message(capture, at)
+
+  if capture[at] != '/' { return false }
+  if strays.find_request_end(capture, at) is not none { return true }
+
+  opening = framing.find_delimiter(capture, at)
+  capture.get(opening) == stx and identification.find(capture[..opening])?.start == at
 }

@@ -76,3 +76,15 @@ test "a block that lost its identification isn't credited to a unit in the block
   capture = concat([head, second()[each(1..=second_meter.size + 2)..]])
   expect refusals(capture) == [:unverified(:no_etx), :no_identification]
 }
+
+test "the next message's slash never stands in for a lost check character" {
+  whole = readout_with_check(first_meter, u8(each(0..128)))
+  capture = concat([whole[..whole.size - 1], each("", "/?!\r\n", "/?47!"), second()])
+  expect accepted_meters(capture) == ["/LGZ4ZMD"]
+  expect refusals(capture) == [:unverified(:no_check_character)]
+}
+
+test "a slash is a check character wherever it doesn't start the next message" {
+  after = each("", "?", "/?!", "abc", "abc\r\n", "abc\r\n/LGZ4\r\n\u{2}", "abc\r\n\u{3}")
+  expect accepted_meters(concat([readout_with_check(first_meter, '/'), after])) == ["/ISK5MT174"]
+}

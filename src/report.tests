@@ -40,7 +40,7 @@ table Unit | text: Str {
 }
 
 type Register { address: Address, zeros: Bool, number: u16, unit: Unit?, ends_line: Bool }
-type Fate = intact | wrong_check(u8) | cut_off(u16)
+type Fate = intact | wrong_check(u8) | lost_check | cut_off(u16)
 type Sent { meter: u8, registers: List<Register>, both_directions: Bool, fate: Fate }
 
 fn Register.value(self) -> Text {
@@ -66,8 +66,7 @@ fn Sent.bytes(self) -> List<u8> {
   match @fate {
     :intact => {}
     :wrong_check(bits) => bytes[bytes.size - 1] ^= max(bits, 1)
-
-    // This drops at least ETX and the check character, or the next byte might pass for the check.
+    :lost_check => bytes.truncate(bytes.size - 1)
     :cut_off(size) => bytes.truncate(Int(size) % (bytes.size - 1))
   }
 
@@ -86,6 +85,20 @@ fn Sent.expected_words(self) -> List<Text> {
   words
 }
 
+// Whether enough of it arrived to show that its first byte is its own: its request, or its STX.
+fn Sent.is_recognizable(self) -> Bool {
+  @bytes().has(if @both_directions { '!' } else { 0x02 })
+}
+
+// A lost check character goes unseen in one case. It's a slash, and so is the next byte, of a
+// message that's unrecognizable. That capture is also an intact message, and then stray bytes.
+fn is_shown(sent: Sent, later: [Sent]) -> Bool {
+  if sent.fate is not :lost_check { return sent.fate is :intact }
+
+  next = later.first_where(other => not other.bytes().is_empty()) else return false
+  Sent { ..sent, fate: :intact }.bytes().last() == '/' and not next.is_recognizable()
+}
+
 test "the tables hold just what the intact messages sent" (session: List<Sent>) {
   var shown = List<List<Text>>()
   for item in describe(session.flat_map(sent => sent.bytes())) {
@@ -93,7 +106,12 @@ test "the tables hold just what the intact messages sent" (session: List<Sent>) 
     shown.push("{try heading.cut_text(" from ").1} {table}".words().map(word => "{word}"))
   }
 
-  expect shown == session.filter(sent => sent.fate is :intact).map(sent => sent.expected_words())
+  var expected = List<List<Text>>()
+  for index, sent in session {
+    if is_shown(sent, session[index + 1..]) { expected.push(sent.expected_words()) }
+  }
+
+  expect shown == expected
 }
 
 table Scrap | bytes: [u8] {

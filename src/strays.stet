@@ -4,18 +4,34 @@ import ./identification { filler }
 
 const device_address_bytes = ascii_set_where(c => c is '0'..='9' | 'A'..='Z' | 'a'..='z' | ' ')
 
+// A capture of both directions has the reader's request, /?! or /?ADDRESS!, before each readout.
+pub spec fn is_request(bytes: [u8], start: Int, end: Int) -> Bool {
+  0 <= start
+    and start + 3 <= end <= bytes.size
+    and bytes[start] == '/'
+    and bytes[start + 1] == '?'
+    and (every at in start + 2..end - 1 { bytes[at] is '0'..='9' | 'A'..='Z' | 'a'..='z' | ' ' })
+    and bytes[end - 1] == '!'
+}
+
 // Returns the gap from its first byte that's neither filler nor part of a request, or none if it
 // has no such byte.
 pub fn find(gap: [u8]) -> [u8]? {
-  var rest = gap.trim_start_chars(filler)
-  while without_request(rest) is some(after) { rest = after.trim_start_chars(filler) }
-  if rest.is_empty() { none } else { rest }
+  var at = gap.skip(0, filler)
+  while find_request_end(gap, at) is some(end) { at = gap.skip(end, filler) }
+  if at == gap.size { none } else { gap[at..] }
 }
 
-// A capture of both directions has the reader's request, /?! or /?ADDRESS!, before each readout.
-fn without_request(bytes: [u8]) -> [u8]? {
-  address = try bytes.strip_prefix("/?")
-  address.trim_start_chars(device_address_bytes).strip_prefix("!")
+// Returns the offset after the request that starts at `start`, or none if none starts there.
+pub fn find_request_end(bytes: [u8], start: Size) -> Size? {
+  claim if result is some(end) { is_request(bytes, start, end) }
+  claim every end in 0..=bytes.size {
+    if is_request(bytes, start, end) { result == end }
+  }
+
+  if bytes.get(start) != '/' or bytes.get(start + 1) != '?' { return none }
+  last = bytes.skip(start + 2, device_address_bytes)
+  if bytes.get(last) == '!' { last + 1 } else { none }
 }
 
 test "filler and requests aren't stray" {
