@@ -39,10 +39,21 @@ spec fn is_split(inside: [u8], value: [u8], unit: [u8]?) -> Bool {
   }
 }
 
+// The address is all that lies between `from` and its parenthesis, less the leading separators.
+spec fn has_whole_address(block: [u8], from: Int, reading: Reading) -> Bool {
+  start = reading.open - reading.address.size
+  0 <= from <= start < block.size
+    and (every at in from..start { block[at] is '\r' | '\n' | ' ' })
+    and block[start] is not '\r' | '\n' | ' '
+}
+
 // There's one reading for each opening parenthesis, in order, and each is as it was sent.
 pub spec fn are_readings_of(block: [u8], readings: [Reading]) -> Bool {
   (every reading in readings { is_as_sent(block, reading) })
-    and (every i in 1..readings.size { readings[i - 1].close < readings[i].open })
+    and (readings.is_empty() or has_whole_address(block, 0, readings[0]))
+    and (every i in 1..readings.size {
+      has_whole_address(block, readings[i - 1].close + 1, readings[i])
+    })
     and (every at in 0..block.size {
       if block[at] == '(' {
         any reading in readings { reading.open == at }
@@ -56,6 +67,9 @@ pub fn parse(block: [u8]) -> List<Reading> {
 
   var readings = List<Reading>(), at = block.skip(0, separators)
   while at < block.size and block[at] != '!' {
+    invariant at
+      == block.skip(if readings.last() is some(last) { last.close + 1 } else { 0 }, separators)
+
     reading = parse_reading(block, at)
     readings.push(reading)
     at = block.skip(reading.close + 1, separators)
@@ -71,7 +85,10 @@ pub fn parse(block: [u8]) -> List<Reading> {
 
 fn parse_reading(block: [u8], start: Size) -> Reading {
   require start <= block.size
-  claim if succeeds { is_as_sent(block, result) and start <= result.open }
+  claim if succeeds {
+    is_as_sent(block, result) and result.open - result.address.size == start
+  }
+
   claim if succeeds {
     every at in start..=result.close {
       if block[at] == '(' { at == result.open }

@@ -45,3 +45,8 @@ test "a byte that isn't printable is refused" {
   expect parsed(concat(["a(1", [byte], "2)"])) fails Malformed { mistake: :unprintable, at: 3 }
   expect parsed(concat(["a", [byte], "(2)"])) fails Malformed { mistake: :unprintable, at: 1 }
 }
+
+test "an address is kept whole, whatever separates it from the reading before" {
+  gap = each("", " ", "\r\n", "\n \r")
+  expect parsed("{gap}11.8.0(1){gap}01.8.0 (2){gap}C 1(3)") == ["11.8.0|1", "01.8.0 |2", "C 1|3"]
+}
