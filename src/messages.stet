@@ -1,5 +1,6 @@
 // Decodes a capture into messages, each of which gives all of its readings or none.
 import ./framing { Block, etx, stx }
+import ./grammar { is_well_formed }
 import ./identification { Identification }
 import ./registers { Malformed, Reading }
 import ./strays
@@ -49,10 +50,12 @@ spec fn is_faithful(capture: [u8], message: Message) -> Bool {
   match message.outcome {
     :accepted(readings) => passes_check(capture, block)
       and message.meter is not none
+      and is_well_formed(capture[block.start + 1..block.end])
       and registers.are_readings_of(capture[block.start + 1..block.end], readings)
     :refused(:unverified(_)) => not passes_check(capture, block)
     :refused(:no_identification) => passes_check(capture, block) and message.meter is none
-    :refused(:malformed(_)) => passes_check(capture, block)
+    :refused(:malformed(_)) =>
+      passes_check(capture, block) and not is_well_formed(capture[block.start + 1..block.end])
   }
 }
 

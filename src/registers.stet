@@ -1,4 +1,5 @@
 // Reads the registers in a data block, such as 1.8.0(001234.50*kWh).
+import ./grammar { is_well_formed, place_at }
 
 // Every part is a slice of the block, and is never converted to a number. The address is empty if
 // the meter sent none, as it does for a register's second value. `open` and `close` are the offsets
@@ -63,20 +64,26 @@ pub spec fn are_readings_of(block: [u8], readings: [Reading]) -> Bool {
 
 // Takes the bytes between STX and ETX.
 pub fn parse(block: [u8]) -> List<Reading> {
+  claim succeeds == is_well_formed(block)
   claim if succeeds { are_readings_of(block, result) }
 
   var readings = List<Reading>(), at = block.skip(0, separators)
+  proof grammar.stays(block, 0, at, :between_readings)
   while at < block.size and block[at] != '!' {
+    invariant place_at(block, at) is :between_readings
     invariant at
       == block.skip(if readings.last() is some(last) { last.close + 1 } else { 0 }, separators)
 
     reading = parse_reading(block, at)
     readings.push(reading)
     at = block.skip(reading.close + 1, separators)
+    proof grammar.stays(block, reading.close + 1, at, :between_readings)
   }
 
   if at < block.size {
     rest = block.skip(at + 1, separators)
+    proof grammar.stays(block, at + 1, rest, :after_end)
+    proof grammar.stays_broken(block, rest + 1)
     if rest < block.size { fail Malformed { mistake: :after_end, at: rest } }
   }
 
@@ -84,7 +91,14 @@ pub fn parse(block: [u8]) -> List<Reading> {
 }
 
 fn parse_reading(block: [u8], start: Size) -> Reading {
-  require start <= block.size
+  proved require start < block.size and not separators.has(block[start]) and block[start] != '!'
+  proved require place_at(block, start) is :between_readings
+  claim if succeeds {
+    place_at(block, result.close + 1) is :between_readings
+  } else {
+    not is_well_formed(block)
+  }
+
   claim if succeeds {
     is_as_sent(block, result) and result.open - result.address.size == start
   }
@@ -96,9 +110,16 @@ fn parse_reading(block: [u8], start: Size) -> Reading {
   }
 
   open = block.skip(start, address_bytes)
+  prove open == start or place_at(block, open) is :in_address by {
+    if open > start { grammar.stays(block, start + 1, open, :in_address) }
+  }
+
+  proof grammar.stays_broken(block, open + 1)
   if block.get(open) != '(' { fail malformed(block, open, :no_value) }
 
   close = block.skip(open + 1, value_bytes)
+  proof grammar.stays(block, open + 1, close, :in_parentheses)
+  proof grammar.stays_broken(block, close + 1)
   if block.get(close) != ')' { fail malformed(block, close, :unclosed) }
 
   (value, unit) = block[open + 1..close].cut('*')
