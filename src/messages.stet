@@ -131,3 +131,53 @@ fn starts_next_message(capture: [u8], at: Size) -> Bool {
   opening = framing.find_delimiter(capture, at)
   capture.get(opening) == stx and identification.find(capture[..opening])?.start == at
 }
+
+// A readout as the standard gives it, with its slash at `start`, STX at `open` and ETX at `close`.
+spec fn is_good_readout(capture: [u8], start: Int, open: Int, close: Int) -> Bool {
+  0 <= start
+    and start + 7 <= open < close < capture.size - 1
+    and capture[start] == '/'
+    and capture[start + 1] is 'A'..='Z'
+    and (every at in start + 2..start + 4 { capture[at] is 'A'..='Z' | 'a'..='z' })
+    and capture[start + 4] is '0'..='9' | 'A'..='Z' | ' '
+    and (every at in start + 5..open - 2 {
+      capture[at] is ' '..='~' and capture[at] is not '/' | ')'
+    })
+    and capture[open - 3] != ' '
+    and capture[open - 2] == '\r'
+    and capture[open - 1] == '\n'
+    and capture[open] == stx
+    and is_well_formed(capture[open + 1..close])
+    and capture[close] == etx
+    and capture[close + 1] == framing.xor_of(capture[open + 1..close + 1])
+}
+
+// Whatever comes before a good readout, it gives its readings under its meter's name. What comes
+// after it matters only if that could make a check character of / the start of a message.
+pub proof fn good_readout_is_never_lost(capture: [u8], start: Size, open: Size, close: Size) {
+  require is_good_readout(capture, start, open, close)
+  require capture[close + 1] != '/'
+    or close + 2 == capture.size
+    or capture[close + 2] is not '?' | 'A'..='Z' | 'a'..='z'
+
+  claim any message in decode(capture) {
+    message.outcome is :accepted(readings)
+      and registers.are_readings_of(capture[open + 1..close], readings)
+      and message.meter is some(meter)
+      and meter.start == start
+      and meter.line == capture[start..open - 2]
+  }
+
+  prove identification.identifies(capture[..open], start, open - 2)
+  prove not opens_message(capture, close + 1)
+  prove every at in open + 1..close { capture[at] != stx and capture[at] != etx } by {
+    grammar.stays_broken(capture[open + 1..close], at - open)
+  }
+
+  prove framing.opens_block(capture, open)
+  prove every message in decode(capture) {
+    if message.block.start == open {
+      message.block.end == close and message.outcome is :accepted(_)
+    }
+  }
+}
