@@ -22,6 +22,16 @@ const address_bytes = ascii_set_where(c => c is ' '..='~' and c is not '(' | ')'
 // The standard also bans / and ! here, but meters send dates like 06/01/27 and units like m3/h.
 const value_bytes = ascii_set_where(c => c is ' '..='~' and c is not '(' | ')')
 
+pub spec fn is_printable(bytes: [u8]) -> Bool {
+  every byte in bytes { byte is ' '..='~' }
+}
+
+pub spec fn Reading.is_printable(self) -> Bool {
+  is_printable(@address)
+    and is_printable(@value)
+    and (if @unit is some(unit) { is_printable(unit) })
+}
+
 // The block has this reading, byte for byte, and the value ends at the first asterisk.
 pub spec fn is_as_sent(block: [u8], reading: Reading) -> Bool {
   Reading { address, value, unit, open, close } = reading
@@ -31,6 +41,7 @@ pub spec fn is_as_sent(block: [u8], reading: Reading) -> Bool {
     and block[close] == ')'
     and (every at in open..close { block[at] != ')' })
     and is_split(block[open + 1..close], value, unit)
+    and reading.is_printable()
 }
 
 spec fn is_split(inside: [u8], value: [u8], unit: [u8]?) -> Bool {

@@ -6,7 +6,51 @@ import ./strays
 
 pub type Item = readout(heading: Text, table: Text) | problem(Text)
 
+// The address, the value and the unit each have a cell, byte for byte. With no unit, there's no
+// cell.
+spec fn is_row_of(row: [Text], reading: Reading) -> Bool {
+  row.size >= 2
+    and row[0].bytes == reading.address
+    and row[1].bytes == reading.value
+    and match reading.unit {
+      some(unit) => row.size == 3 and row[2].bytes == unit
+      none => row.size == 2
+    }
+}
+
+spec fn are_rows_of(rows: [List<Text>], readings: [Reading]) -> Bool {
+  rows.size == readings.size + 1
+    and rows[0] == ["ADDRESS", "VALUE", "UNIT"]
+    and every i, reading in readings { is_row_of(rows[i + 1], reading) }
+}
+
+spec fn is_table_of(table: Str, readings: [Reading]) -> Bool {
+  opaque
+  any rows: List<List<Text>> {
+    are_rows_of(rows, readings) and unicode.format_table(rows, []) == table
+  }
+}
+
+// The item has all of the message's readings, under the name of its meter.
+spec fn shows(item: Item, message: Message) -> Bool {
+  opaque
+  item is :readout(heading, table)
+    and message.outcome is :accepted(readings)
+    and message.meter is some(meter)
+    and heading.bytes.ends_with(" from ".bytes + meter.line)
+    and is_table_of(table, readings)
+}
+
+// There's one table for each accepted message, in order, and no other.
+spec fn are_tables_of(items: [Item], decoded: [Message]) -> Bool {
+  tables = items.filter(item => item is :readout(_, _))
+  accepted = decoded.filter(message => message.outcome is :accepted(_))
+  tables.size == accepted.size and every i in 0..tables.size { shows(tables[i], accepted[i]) }
+}
+
 pub fn describe(capture: [u8]) -> List<Item> {
+  claim are_tables_of(result, messages.decode(capture))
+
   // No capture, however damaged, crashes or hangs the decoder.
   claim never panics
   claim terminates
@@ -14,6 +58,8 @@ pub fn describe(capture: [u8]) -> List<Item> {
   var items = List<Item>(), described = 0
   decoded = messages.decode(capture)
   for index, message in decoded {
+    invariant are_tables_of(items, decoded[..index])
+
     if describe_gap(capture, described, message.start()) is some(item) { items.push(item) }
     items.push(describe_message(index + 1, message))
     described = message.end()
@@ -34,7 +80,20 @@ fn describe_gap(capture: [u8], start: Int, end: Int) -> Item? {
   )
 }
 
+// Such bytes are turned into text with no change.
+spec fn is_printable(message: Message) -> Bool {
+  if message.outcome is :accepted(readings) {
+    message.meter is some(meter)
+      and registers.is_printable(meter.line)
+      and every reading in readings { reading.is_printable() }
+  }
+}
+
 fn describe_message(number: Int, message: Message) -> Item {
+  proved require is_printable(message)
+  claim if message.outcome is :accepted(_) { shows(result, message) }
+  claim (result is :readout(_, _)) == (message.outcome is :accepted(_))
+
   var heading = "message {number} at byte {message.start()}"
   if message.meter is some(meter) { heading.add(" from {meter.line.utf8_lossy()}") }
 
@@ -56,8 +115,13 @@ fn explain(refusal: Refusal, data_start: Int) -> Text {
 }
 
 fn format_readings(readings: [Reading]) -> Text {
+  proved require every reading in readings { reading.is_printable() }
+  claim is_table_of(result, readings)
+
   var rows: List<List<Text>> = [["ADDRESS", "VALUE", "UNIT"]]
-  for reading in readings {
+  for index, reading in readings {
+    invariant are_rows_of(rows, readings[..index])
+
     var row: List<Text> = [reading.address.utf8_lossy(), reading.value.utf8_lossy()]
     if reading.unit is some(unit) { row.push(unit.utf8_lossy()) }
     rows.push(row)
