@@ -34,7 +34,7 @@ fn print_capture(file: cli.File?) -> u8 {
     add => for item in report.describe(capture) {
       match item {
         :readout(heading, table) => add("{name}: {heading}\n{table}\n")
-        :problem(problem) => exit_code = complain(capture_damaged, "{name}: {problem}")
+        :problem(_, problem) => exit_code = complain(capture_damaged, "{name}: {problem}")
       }
     }
   )

@@ -4,7 +4,10 @@ import ./messages { Message, Refusal }
 import ./registers { Reading }
 import ./strays
 
-pub type Item = readout(heading: Text, table: Text) | problem(Text)
+pub type Item = readout(heading: Text, table: Text) | problem(about: Span, words: Text)
+
+// The bytes of a capture from `start` up to `end`.
+pub data Span { start: Int, end: Int }
 
 // The address, the value and the unit each have a cell, byte for byte. With no unit, there's no
 // cell.
@@ -48,8 +51,45 @@ spec fn are_tables_of(items: [Item], decoded: [Message]) -> Bool {
   tables.size == accepted.size and every i in 0..tables.size { shows(tables[i], accepted[i]) }
 }
 
+spec fn is_reported(items: [Item], at: Int) -> Bool {
+  any item in items { item is :problem(about, _) and about.start <= at < about.end }
+}
+
+spec fn is_in_accepted(decoded: [Message], at: Int) -> Bool {
+  any message in decoded {
+    message.outcome is :accepted(_) and message.start() <= at < message.end()
+  }
+}
+
+spec fn is_accounted_for(capture: [u8], decoded: [Message], items: [Item], at: Int) -> Bool {
+  is_in_accepted(decoded, at) or strays.is_skippable(capture, at) or is_reported(items, at)
+}
+
+spec fn reports_refusal(item: Item, message: Message) -> Bool {
+  message.outcome is :refused(_)
+    and item is :problem(about, _)
+    and about.start == message.start()
+    and about.end == message.end()
+}
+
+spec fn are_refusals_reported(items: [Item], decoded: [Message]) -> Bool {
+  every message in decoded {
+    if message.outcome is :refused(_) {
+      any item in items { reports_refusal(item, message) }
+    }
+  }
+}
+
 pub fn describe(capture: [u8]) -> List<Item> {
   claim are_tables_of(result, messages.decode(capture))
+  claim are_refusals_reported(result, messages.decode(capture))
+
+  // No byte goes unmentioned, and nor does a capture that has no readout.
+  claim every at in 0..capture.size {
+    is_accounted_for(capture, messages.decode(capture), result, at)
+  }
+
+  claim not result.is_empty()
 
   // No capture, however damaged, crashes or hangs the decoder.
   claim never panics
@@ -59,6 +99,8 @@ pub fn describe(capture: [u8]) -> List<Item> {
   decoded = messages.decode(capture)
   for index, message in decoded {
     invariant are_tables_of(items, decoded[..index])
+    invariant are_refusals_reported(items, decoded[..index])
+    invariant every at in 0..described { is_accounted_for(capture, decoded, items, at) }
 
     if describe_gap(capture, described, message.start()) is some(item) { items.push(item) }
     items.push(describe_message(index + 1, message))
@@ -66,18 +108,28 @@ pub fn describe(capture: [u8]) -> List<Item> {
   }
 
   if describe_gap(capture, described, capture.size) is some(item) { items.push(item) }
-  if decoded.is_empty() { items.push(:problem("no readout found")) }
+  if decoded.is_empty() {
+    items.push(:problem(Span { start: 0, end: capture.size }, "no readout found"))
+  }
+
   items
 }
 
 fn describe_gap(capture: [u8], start: Int, end: Int) -> Item? {
+  require 0 <= start and end <= capture.size
+  claim result is not some(:readout(_, _))
+  claim every at in start..end {
+    strays.is_skippable(capture, at)
+      or (result is some(:problem(about, _)) and about.start <= at < about.end)
+  }
+
   // A message that was cut off runs on into the next one's identification line.
   if start > end { return none }
 
   stray = try strays.find(capture[start..end])
-  :problem(
-    "at byte {end - stray.size}: skipped {stray.size.with_noun("byte", "bytes")} outside any message"
-  )
+  span = Span { start: end - stray.size, end }
+  amount = stray.size.with_noun("byte", "bytes")
+  :problem(span, "at byte {span.start}: skipped {amount} outside any message")
 }
 
 // Such bytes are turned into text with no change.
@@ -91,7 +143,12 @@ spec fn is_printable(message: Message) -> Bool {
 
 fn describe_message(number: Int, message: Message) -> Item {
   proved require is_printable(message)
-  claim if message.outcome is :accepted(_) { shows(result, message) }
+  claim if message.outcome is :accepted(_) {
+    shows(result, message)
+  } else {
+    reports_refusal(result, message)
+  }
+
   claim (result is :readout(_, _)) == (message.outcome is :accepted(_))
 
   var heading = "message {number} at byte {message.start()}"
@@ -99,7 +156,10 @@ fn describe_message(number: Int, message: Message) -> Item {
 
   match message.outcome {
     :accepted(readings) => :readout(heading, format_readings(readings))
-    :refused(refusal) => :problem("{heading}: refused: {explain(refusal, message.block.start + 1)}")
+    :refused(refusal) => :problem(
+      Span { start: message.start(), end: message.end() },
+      "{heading}: refused: {explain(refusal, message.block.start + 1)}",
+    )
   }
 }
 

@@ -2,7 +2,7 @@ import ./samples { data_block, readout, readout_with_check }
 
 // Writes a T for each table, and a ! for each problem.
 fn outline(capture: [u8]) -> Text {
-  describe(capture).map(item => if item is :problem(_) { "!" } else { "T" }).join("")
+  describe(capture).map(item => if item is :problem(_, _) { "!" } else { "T" }).join("")
 }
 
 fn good() -> List<u8> { readout("/LGZ4ZMD", "2.8.0(007*kWh)\r\n!\r\n") }
@@ -130,4 +130,12 @@ test "no noise before a good readout loses it" (scraps: List<Scrap>, noise: List
   :readout(heading, table) = try describe(before + good()).last() else panic("it was lost")
   expect heading.ends_with("at byte {before.size} from /LGZ4ZMD")
   expect table == "ADDRESS  VALUE  UNIT\n2.8.0    007    kWh\n"
+}
+
+test "a problem says which bytes it's about" {
+  whole = good()
+  capture = concat(["\r\nxy", whole, whole[..whole.size - 1], whole, "/?!z\n"])
+  spans = describe(capture)
+    .filter_map(item => if item is :problem(about, _) { (about.start, about.end) } else { none })
+  expect whole.size == 32 and spans == [(2, 4), (36, 67), (102, 104)]
 }

@@ -1,6 +1,6 @@
 // Finds bytes between messages that may be the remains of a readout, such as an identification line
 // with no data block, or a block that lost its STX.
-import ./identification { filler }
+import ./identification { filler, is_filler }
 
 const device_address_bytes = ascii_set_where(c => c is '0'..='9' | 'A'..='Z' | 'a'..='z' | ' ')
 
@@ -14,12 +14,35 @@ pub spec fn is_request(bytes: [u8], start: Int, end: Int) -> Bool {
     and bytes[end - 1] == '!'
 }
 
+// The byte at `at` is filler, or part of a request.
+pub spec fn is_skippable(bytes: [u8], at: Int) -> Bool {
+  0 <= at < bytes.size
+    and (is_filler(bytes[at]) or any start in 0..=at {
+      any end in at + 1..=bytes.size { is_request(bytes, start, end) }
+    })
+}
+
 // Returns the gap from its first byte that's neither filler nor part of a request, or none if it
 // has no such byte.
 pub fn find(gap: [u8]) -> [u8]? {
-  var at = gap.skip(0, filler)
-  while find_request_end(gap, at) is some(end) { at = gap.skip(end, filler) }
-  if at == gap.size { none } else { gap[at..] }
+  spec skipped = gap.size - (result?.size else 0)
+  claim every at in 0..skipped { is_skippable(gap, at) }
+  claim if result is some(stray) {
+    0 <= skipped < gap.size and stray == gap[skipped..] and not is_skippable(gap, skipped)
+  }
+
+  var next = gap.skip(0, filler)
+  while find_request_end(gap, next) is some(end) {
+    invariant every at in 0..next { is_skippable(gap, at) }
+    invariant next == gap.size or not is_filler(gap[next])
+    invariant every start in 0..next {
+      every later in next + 1..=gap.size { not is_request(gap, start, later) }
+    }
+
+    next = gap.skip(end, filler)
+  }
+
+  if next == gap.size { none } else { gap[next..] }
 }
 
 // Returns the offset after the request that starts at `start`, or none if none starts there.
