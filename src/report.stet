@@ -80,6 +80,15 @@ spec fn are_refusals_reported(items: [Item], decoded: [Message]) -> Bool {
   }
 }
 
+// The capture has readouts, all of them accepted, and nothing else but filler and requests.
+spec fn is_clean(capture: [u8], decoded: [Message]) -> Bool {
+  not decoded.is_empty()
+    and (every message in decoded { message.outcome is :accepted(_) })
+    and every at in 0..capture.size {
+      is_in_accepted(decoded, at) or strays.is_skippable(capture, at)
+    }
+}
+
 pub fn describe(capture: [u8]) -> List<Item> {
   claim are_tables_of(result, messages.decode(capture))
   claim are_refusals_reported(result, messages.decode(capture))
@@ -91,6 +100,11 @@ pub fn describe(capture: [u8]) -> List<Item> {
 
   claim not result.is_empty()
 
+  // There are no false alarms.
+  claim if is_clean(capture, messages.decode(capture)) {
+    every item in result { item is :readout(_, _) }
+  }
+
   // No capture, however damaged, crashes or hangs the decoder.
   claim never panics
   claim terminates
@@ -98,15 +112,22 @@ pub fn describe(capture: [u8]) -> List<Item> {
   var items = List<Item>(), described = 0
   decoded = messages.decode(capture)
   for index, message in decoded {
+    invariant described == if index == 0 { 0 } else { decoded[index - 1].end() }
+    invariant if is_clean(capture, decoded) {
+      every item in items { item is :readout(_, _) }
+    }
+
     invariant are_tables_of(items, decoded[..index])
     invariant are_refusals_reported(items, decoded[..index])
     invariant every at in 0..described { is_accounted_for(capture, decoded, items, at) }
 
+    proof clean_gap(capture, decoded, index, described, message.start())
     if describe_gap(capture, described, message.start()) is some(item) { items.push(item) }
     items.push(describe_message(index + 1, message))
     described = message.end()
   }
 
+  proof clean_gap(capture, decoded, decoded.size, described, capture.size)
   if describe_gap(capture, described, capture.size) is some(item) { items.push(item) }
   if decoded.is_empty() {
     items.push(:problem(Span { start: 0, end: capture.size }, "no readout found"))
@@ -122,6 +143,8 @@ fn describe_gap(capture: [u8], start: Int, end: Int) -> Item? {
     strays.is_skippable(capture, at)
       or (result is some(:problem(about, _)) and about.start <= at < about.end)
   }
+
+  claim if start > end or is_quiet(capture, start, end) { result is none }
 
   // A message that was cut off runs on into the next one's identification line.
   if start > end { return none }
@@ -188,4 +211,38 @@ fn format_readings(readings: [Reading]) -> Text {
   }
 
   unicode.format_table(rows, [])
+}
+
+spec fn is_quiet(capture: [u8], start: Int, end: Int) -> Bool {
+  0 <= start <= end <= capture.size
+    and every at in 0..end - start { strays.is_skippable(capture[start..end], at) }
+}
+
+// In a clean capture, the gap before each message has only filler and whole requests.
+proof fn clean_gap(capture: [u8], decoded: [Message], index: Int, start: Int, end: Int) {
+  require decoded == messages.decode(capture)
+  require 0 <= index <= decoded.size
+  require start == if index == 0 { 0 } else { decoded[index - 1].end() }
+  require end == if index == decoded.size { capture.size } else { decoded[index].start() }
+  claim if is_clean(capture, decoded) { is_quiet(capture, start, end) }
+
+  if is_clean(capture, decoded) {
+    prove 0 <= start <= end <= capture.size
+    prove every i in 0..decoded.size { decoded[i].start() < decoded[i].end() }
+    prove every i in 1..decoded.size { decoded[i - 1].end() <= decoded[i].start() }
+    prove every i in 0..index { decoded[i].end() <= start }
+    prove every i in index..decoded.size { end <= decoded[i].start() }
+    prove every at in start..end { strays.is_skippable(capture, at) }
+    prove start == 0 or capture[start - 2] == 3
+    prove end == capture.size or (capture[end] == '/' and capture[end + 1] != '?')
+    prove every from in 0..end {
+      every to in start + 1..=capture.size {
+        if strays.is_request(capture, from, to) {
+          start <= from
+            and to <= end
+            and strays.is_request(capture[start..end], from - start, to - start)
+        }
+      }
+    }
+  }
 }
