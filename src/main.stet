@@ -5,7 +5,7 @@ import cli
 import io
 import printf
 import system
-import ./report
+import ./report { Item }
 
 // Decodes captured IEC 62056-21 meter readouts into tables of registers. Reads standard input if
 // there's no FILE, or if FILE is -.
@@ -22,16 +22,34 @@ fn complain(exit_code: u8, message: Str) -> u8 {
   io.report(exit_code, "readout: {system.unquoted_line(message)}")
 }
 
-// Returns the exit code for this capture, and fails only if output was lost.
-fn print_capture(file: cli.File?) -> u8 {
-  capture = io.reader_or_stdin(file?.path()).read_all() catch e {
-    return complain(capture_unreadable, "{e}")
+spec fn has_problem(items: [Item]) -> Bool {
+  any item in items { item is :problem(_, _) }
+}
+
+spec fn output_for(name: [u8], item: Item) -> [u8] {
+  match item {
+    :readout(heading, table) => name + ": ".bytes + heading.bytes + ['\n'] + table.bytes + ['\n']
+    :problem(_, _) => []
+  }
+}
+
+// Returns the exit code for these items, and fails only if output was lost.
+fn print_items(name: Str, items: [Item]) -> u8 {
+  claim if succeeds {
+    result == if has_problem(items) { 1 } else { 0 }
   }
 
-  name = printf.replace_control_chars(file?.text() else "standard input")
+  claim if succeeds {
+    io.printed() == items.flat_map(item => output_for(name.bytes, item))
+  }
+
+  claim if succeeds {
+    io.report.calls.size == items.count(item => item is :problem(_, _))
+  }
+
   var exit_code = all_decoded
   io.with_stdout(
-    add => for item in report.describe(capture) {
+    add => for item in items {
       match item {
         :readout(heading, table) => add("{name}: {heading}\n{table}\n")
         :problem(_, problem) => exit_code = complain(capture_damaged, "{name}: {problem}")
@@ -42,8 +60,33 @@ fn print_capture(file: cli.File?) -> u8 {
   exit_code
 }
 
+// Returns the exit code for this capture, and fails only if output was lost.
+fn print_capture(file: cli.File?) -> u8 {
+  claim print_items.calls.size <= 1
+  claim if succeeds {
+    (result == 2 and (io.reader_or_stdin failed _ or io.Reader.read_all failed _))
+      or any io.Reader.read_all(_) returned capture {
+        any print_items(_, items) returned code {
+          items == report.describe(capture) and result == code
+        }
+      }
+  }
+
+  capture = io.reader_or_stdin(file?.path()).read_all() catch e {
+    return complain(capture_unreadable, "{e}")
+  }
+
+  name = printf.replace_control_chars(file?.text() else "standard input")
+  print_items(name, report.describe(capture))
+}
+
 // Goes on past a bad capture, and returns the gravest exit code.
 fn print_captures(files: [cli.FileOrDash]) -> u8 {
+  claim if succeeds { print_capture.calls.size == max(files.size, 1) }
+  claim if succeeds {
+    print_capture never failed and every print_capture(_) returned code { code <= result }
+  }
+
   if files.is_empty() { return print_capture(none) }
 
   var exit_code = all_decoded
@@ -52,6 +95,12 @@ fn print_captures(files: [cli.FileOrDash]) -> u8 {
 }
 
 fn main() -> u8 {
+  claim never uses Stdout except [print_items, cli.read, cli.report]
+  claim if result == 0 { print_captures returned 0 or cli.report called }
+  claim if result == 0 {
+    print_capture never failed and every print_capture(_) returned code { code == 0 }
+  }
+
   options = cli.read<Options>("readout") catch e { return cli.report(e) }
   print_captures(options.files) catch e { complain(output_lost, "the output is incomplete: {e}") }
 }
