@@ -139,3 +139,48 @@ test "a problem says which bytes it's about" {
     .filter_map(item => if item is :problem(about, _) { (about.start, about.end) } else { none })
   expect whole.size == 32 and spans == [(2, 4), (36, 67), (102, 104)]
 }
+
+table Cell | text: Str {
+  empty    | ""
+  digits   | "007.50"
+  spaced   | " 1  2 "
+  long     | "123456789012345678901234567890"
+  marks    | `"\/!%~`
+}
+
+type Cells { has_address: Bool, value: Cell, unit: Cell? }
+
+// The proofs stop at the rows, so this is what checks that the layout keeps each cell as it is.
+test "every cell is printed whole, under its own heading" (registers: List<Cells>) {
+  width = max(registers.map(cells => cells.value.text.size).max() else 0, "VALUE".size)
+  var data = "", expected = "ADDRESS  {"VALUE".pad_end(width)}  UNIT\n"
+  for cells in registers {
+    address = if cells.has_address { "11.8.0" } else { "" }
+    value = cells.value.text
+    unit = cells.unit?.text else ""
+    data.add("{address}({value}{if cells.unit is none { "" } else { "*" }}{unit})")
+
+    // Nothing pads the end of a line, so any spaces there are the meter's.
+    expected.add(
+      if not unit.is_empty() {
+        "{address.pad_end(7)}  {value.pad_end(width)}  {unit}\n"
+      } else if not value.is_empty() {
+        "{address.pad_end(7)}  {value}\n"
+      } else {
+        "{address}\n"
+      }
+    )
+  }
+
+  [:readout(_, table)] = describe(readout("/ABC5", data)) else panic("expected one table")
+  expect table == expected
+}
+
+test "no byte can be lost from a block, or from the slash after it, without a problem" {
+  first = readout_with_check("/ISK5", u8(each(0..128)))
+  for at in "/ISK5\r\n".size..=first.size {
+    var capture = first + good()
+    capture.remove(at)
+    expect outline(capture).has('!')
+  }
+}

@@ -30,3 +30,13 @@ expect_result "nothing but STX" "1 0 131072"
 
 { repeat '/kWh' 20; printf ')\r\n\002'; } > in
 expect_result "a long line of false identifications" "1 0 2"
+
+# Each check character is a slash, so each makes the decoder look ahead to the next message.
+repeat '/ABC5\r\n\002C.1(0`)\r\n!\r\n\003/' 17 > in
+expect_result "many slashes as check characters" "0 0 0"
+
+repeat '/ABC5\r\n\002C.1(0`)\r\n!\r\n\003' 17 > in
+expect_result "many lost check characters" "1 0 131072"
+
+{ printf '\002C.3('; repeat '/kWh' 20; printf '\r\n\002!\r\n\003%%'; } > in
+expect_result "a long unit that was cut off" "1 0 2"
