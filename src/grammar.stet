@@ -44,8 +44,4 @@ pub proof fn stays_broken(block: [u8], from: Int) {
   claim if 0 <= from <= block.size and place_at(block, from) is :broken {
     not is_well_formed(block)
   }
-
-  if 0 <= from <= block.size and place_at(block, from) is :broken {
-    stays(block, from, block.size, :broken)
-  }
 }

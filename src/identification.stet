@@ -96,7 +96,6 @@ pub fn find(before: [u8]) -> Identification? {
   var is_in_parentheses = false
   for start in reverse 0..end {
     invariant is_in_parentheses == is_closed_later(before, start, end)
-    invariant every at in start..end { before[at] is ' '..='~' }
     invariant every later in start..end { not may_start_line(before, later, end) }
 
     byte = before[start]

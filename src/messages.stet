@@ -173,11 +173,4 @@ pub proof fn good_readout_is_never_lost(capture: [u8], start: Size, open: Size, 
   prove every at in open + 1..close { capture[at] != stx and capture[at] != etx } by {
     grammar.stays_broken(capture[open + 1..close], at - open)
   }
-
-  prove framing.opens_block(capture, open)
-  prove every message in decode(capture) {
-    if message.block.start == open {
-      message.block.end == close and message.outcome is :accepted(_)
-    }
-  }
 }

@@ -121,9 +121,7 @@ fn parse_reading(block: [u8], start: Size) -> Reading {
   }
 
   open = block.skip(start, address_bytes)
-  prove open == start or place_at(block, open) is :in_address by {
-    if open > start { grammar.stays(block, start + 1, open, :in_address) }
-  }
+  prove open == start or place_at(block, open) is :in_address
 
   proof grammar.stays_broken(block, open + 1)
   if block.get(open) != '(' { fail malformed(block, open, :no_value) }

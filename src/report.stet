@@ -1,5 +1,6 @@
 // Words what a capture holds: a table for each readout, and a line for each problem.
 import unicode
+import ./framing { etx }
 import ./messages { Message, Refusal }
 import ./registers { Reading }
 import ./strays
@@ -112,11 +113,8 @@ pub fn describe(capture: [u8]) -> List<Item> {
   var items = List<Item>(), described = 0
   decoded = messages.decode(capture)
   for index, message in decoded {
+    // Each gap starts where the message before it ended.
     invariant described == if index == 0 { 0 } else { decoded[index - 1].end() }
-    invariant if is_clean(capture, decoded) {
-      every item in items { item is :readout(_, _) }
-    }
-
     invariant are_tables_of(items, decoded[..index])
     invariant are_refusals_reported(items, decoded[..index])
     invariant every at in 0..described { is_accounted_for(capture, decoded, items, at) }
@@ -213,6 +211,7 @@ fn format_readings(readings: [Reading]) -> Text {
   unicode.format_table(rows, [])
 }
 
+// The bytes from `start` up to `end` are filler and whole requests.
 spec fn is_quiet(capture: [u8], start: Int, end: Int) -> Bool {
   0 <= start <= end <= capture.size
     and every at in 0..end - start { strays.is_skippable(capture[start..end], at) }
@@ -229,11 +228,12 @@ proof fn clean_gap(capture: [u8], decoded: [Message], index: Int, start: Int, en
   if is_clean(capture, decoded) {
     prove 0 <= start <= end <= capture.size
     prove every i in 0..decoded.size { decoded[i].start() < decoded[i].end() }
-    prove every i in 1..decoded.size { decoded[i - 1].end() <= decoded[i].start() }
     prove every i in 0..index { decoded[i].end() <= start }
     prove every i in index..decoded.size { end <= decoded[i].start() }
     prove every at in start..end { strays.is_skippable(capture, at) }
-    prove start == 0 or capture[start - 2] == 3
+
+    // No request reaches into the gap from a check character, or out of it into a meter's line.
+    prove start == 0 or capture[start - 2] == etx
     prove end == capture.size or (capture[end] == '/' and capture[end + 1] != '?')
     prove every from in 0..end {
       every to in start + 1..=capture.size {

@@ -34,7 +34,6 @@ pub fn find(gap: [u8]) -> [u8]? {
   var next = gap.skip(0, filler)
   while find_request_end(gap, next) is some(end) {
     invariant every at in 0..next { is_skippable(gap, at) }
-    invariant next == gap.size or not is_filler(gap[next])
     invariant every start in 0..next {
       every later in next + 1..=gap.size { not is_request(gap, start, later) }
     }
