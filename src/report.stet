@@ -56,9 +56,13 @@ spec fn is_reported(items: [Item], at: Int) -> Bool {
   any item in items { item is :problem(about, _) and about.start <= at < about.end }
 }
 
+// From the meter's slash to the check character. It leaves `start` and `end` to the code, so that a
+// slip in them can't hide a byte.
 spec fn is_in_accepted(decoded: [Message], at: Int) -> Bool {
   any message in decoded {
-    message.outcome is :accepted(_) and message.start() <= at < message.end()
+    message.outcome is :accepted(_)
+      and message.meter is some(meter)
+      and meter.start <= at <= message.block.end + 1
   }
 }
 
