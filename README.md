@@ -25,22 +25,39 @@ decoding goes on. Each capture is read to its end, into memory, before anything 
 | 3 | The output couldn't be written. |
 
 ## What's proved
-For every capture:
-- A message is decoded into readings only if it has ETX and the right check character, and one that
-  has them is never refused over its check.
-- Every STX that doesn't directly follow an ETX starts exactly one message, whatever came before
-  it, and that message is either accepted or refused.
+For every capture, with the forms of lines, readings and requests that NOTES.md gives:
+- Every STX that doesn't directly follow an ETX starts exactly one message, whatever came before it.
+- A message is accepted if it has an identification line, a well-formed block, ETX and the right
+  check character, and is otherwise refused. A slash that starts a request or the next block's
+  identification line doesn't count as a check character.
+- So nothing that comes before a good readout can lose it. This is also proved on its own, for a
+  line of the usual form with no other slash and no closing parenthesis, then CR LF and the block.
+  It leaves out a check character of `/` that's followed by a letter or `?`.
 - An accepted message has one reading for each opening parenthesis, in order. The value and the
   unit are exactly the bytes in those parentheses, split at the first asterisk. With no asterisk,
-  there's no unit.
+  there's no unit. The address is all that precedes them since the last reading, less leading
+  separators.
+- There's one table for each accepted message, in order, and no other. Its heading ends with the
+  whole identification line that precedes the block, and its rows hold each reading's exact bytes.
+- Every byte is in an accepted message, is filler or part of a request, or is covered by a reported
+  problem. No byte is in two messages, unless the first was cut off before ETX.
+- Each refused message is a problem, and so is a capture with no readout. A capture of accepted
+  messages, filler and requests has none.
+- Unless output is lost, a capture's tables are all that's printed for it on standard output, and
+  each problem is reported once on standard error. Its exit code is 1 if it has a problem, 2 if it
+  can't be read, and otherwise 0. The command exits with 0 only if every capture did.
 - Decoding a capture and wording the results never crashes or loops forever, given enough memory.
 
 ## What's only tested
-- That a well-formed readout is accepted. This includes finding its identification line after every
-  possible check character, after a message that's cut off at any byte, and after noise.
-- Where each address starts, and which meter a table is credited to.
-- That the printed tables show the decoded readings, and that every refusal and stray byte is
-  reported, with the right exit code.
+- Laying the rows out in columns, which a library does. The proof stops at the cells that it's given.
+- The words of each problem, the reason given for a failed check or a malformed block, and the
+  numbers and offsets that are printed.
+- Reading the command line, opening the files that it names, and the exit codes for a wrong option
+  and for lost output.
+- That the time taken grows in step with the size of the capture.
 
-An exclusive-or can't catch all damage, such as two digits that are swapped, and it doesn't cover
-the identification line.
+## What can't be caught
+An exclusive-or misses some damage, such as two digits that are swapped, and it doesn't cover the
+identification line. So a name that's damaged into another name is shown as it arrived. A lost check
+character goes unnoticed if the next byte happens to match, apart from the slashes above. NOTES.md
+starts with the captures that can be read in two ways, and says which way is taken.
