@@ -49,7 +49,7 @@ For every capture, with the forms of lines, readings and requests that NOTES.md 
 - Decoding a capture and wording the results never crashes or loops forever, given enough memory.
 
 ## What's only tested
-- Laying the rows out in columns, which a library does. The proof stops at the cells that it's given.
+- Laying the rows out in columns, which a library does. The proof stops at the cells.
 - The words of each problem, the reason given for a failed check or a malformed block, and the
   numbers and offsets that are printed.
 - Reading the command line, opening the files that it names, and the exit codes for a wrong option
