@@ -88,3 +88,10 @@ test "a slash is a check character wherever it doesn't start the next message" {
   after = each("", "?", "/?!", "abc", "abc\r\n", "abc\r\n/LGZ4\r\n\u{2}", "abc\r\n\u{3}")
   expect accepted_meters(concat([readout_with_check(first_meter, '/'), after])) == ["/ISK5MT174"]
 }
+
+test "a flipped bit that turns C into ETX doesn't give half a table" {
+  // The check character of these three lines alone would be the point that follows the C.
+  head = "F.F(00)\r\n32.7(230*V)\r\n1.8.0(0010.8*kWh)\r\n"
+  sent = readout(first_meter, "{head}C.1.0(4711)\r\n2.8.0(0003.2*kWh)\r\n!\r\n")
+  expect accepted_meters(sent.replace("C", [0x03]) + second()) == ["/LGZ4ZMD"]
+}
