@@ -132,7 +132,16 @@ fn starts_next_message(capture: [u8], at: Size) -> Bool {
   capture.get(opening) == stx and identification.find(capture[..opening])?.start == at
 }
 
-// A readout as the standard gives it, with its slash at `start`, STX at `open` and ETX at `close`.
+// A block and its right check character, with STX at `open` and ETX at `close`.
+spec fn is_good_block(capture: [u8], open: Int, close: Int) -> Bool {
+  0 <= open < close < capture.size - 1
+    and capture[open] == stx
+    and is_well_formed(capture[open + 1..close])
+    and capture[close] == etx
+    and capture[close + 1] == framing.xor_of(capture[open + 1..close + 1])
+}
+
+// A readout as the standard gives it, with its slash at `start`.
 spec fn is_good_readout(capture: [u8], start: Int, open: Int, close: Int) -> Bool {
   0 <= start
     and start + 7 <= open < close < capture.size - 1
@@ -146,10 +155,7 @@ spec fn is_good_readout(capture: [u8], start: Int, open: Int, close: Int) -> Boo
     and capture[open - 3] != ' '
     and capture[open - 2] == '\r'
     and capture[open - 1] == '\n'
-    and capture[open] == stx
-    and is_well_formed(capture[open + 1..close])
-    and capture[close] == etx
-    and capture[close + 1] == framing.xor_of(capture[open + 1..close + 1])
+    and is_good_block(capture, open, close)
 }
 
 // Whatever comes before a good readout, it gives its readings under its meter's name. What comes
@@ -172,5 +178,19 @@ pub proof fn good_readout_is_never_lost(capture: [u8], start: Size, open: Size, 
   prove not opens_message(capture, close + 1)
   prove every at in open + 1..close { capture[at] != stx and capture[at] != etx } by {
     grammar.stays_broken(capture[open + 1..close], at - open)
+  }
+}
+
+// A changed byte in a block gives no table, even if it looks like STX or ETX. The one exception is
+// an ETX after the last reading, which leaves the table as it was sent.
+pub proof fn changed_byte_is_caught(sent: [u8], capture: [u8], open: Size, close: Size, at: Size) {
+  require open < at < close < sent.size - 1 and is_good_block(sent, open, close)
+  require capture.size == sent.size
+  require every other in 0..sent.size { (capture[other] != sent[other]) == (other == at) }
+
+  claim every message in decode(capture) {
+    if message.block.start == open and message.outcome is :accepted(_) {
+      capture[at] == etx and every later in at..close { sent[later] != '(' }
+    }
   }
 }

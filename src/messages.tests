@@ -1,4 +1,4 @@
-import ./samples { data_block, readout, readout_with_check }
+import ./samples { data_block, reading_with_xor, readout, readout_with_check }
 
 const first_meter = "/ISK5MT174"
 const first_data = "1.8.0(0012.50*kWh)\r\nC.3(500*imp/kWh)\r\n0.9.1(120000)\r\n!\r\n"
@@ -94,4 +94,18 @@ test "a flipped bit that turns C into ETX doesn't give half a table" {
   head = "F.F(00)\r\n32.7(230*V)\r\n1.8.0(0010.8*kWh)\r\n"
   sent = readout(first_meter, "{head}C.1.0(4711)\r\n2.8.0(0003.2*kWh)\r\n!\r\n")
   expect accepted_meters(sent.replace("C", [0x03]) + second()) == ["/LGZ4ZMD"]
+}
+
+// The first reading takes every value, so whichever byte follows the damage, it's sometimes the
+// right check character for all that came before.
+test "a control byte that's added to a block, or replaces a byte, never cuts a table short" {
+  tail = "1.6.0(2*kW)(06/Jan/27)\r\n C 1(5*imp/KVARH)\r\n{each("!\r\n", "")}"
+  sent = readout(first_meter, concat([reading_with_xor(u8(each(0..128))), tail]))
+  control: u8 = each(0x02, 0x03)
+  replaced = each(0, 1)
+  for at in first_meter.size + 3..sent.size - 2 {
+    for message in decode(concat([sent[..at], [control], sent[at + replaced..]])) {
+      if message.outcome is :accepted(readings) { expect readings.size == 4 }
+    }
+  }
 }

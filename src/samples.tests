@@ -9,14 +9,19 @@ pub fn data_block(data: [u8]) -> List<u8> {
 
 pub fn readout(meter: Str, data: [u8]) -> List<u8> { concat([meter, "\r\n", data_block(data)]) }
 
-// A good readout with one reading, C.1, whose two characters are chosen to give this check.
-pub fn readout_with_check(meter: Str, check: u8) -> List<u8> {
+// The reading C.1, with two characters that are chosen so that its bytes' exclusive-or is `sum`.
+pub fn reading_with_xor(sum: u8) -> List<u8> {
   for first in "01AB".bytes {
     for second in 0x40..0x7f {
-      candidate = readout(meter, concat(["C.1(", [first, u8(second)], ")\r\n!\r\n"]))
-      if candidate.last() == check { return candidate }
+      candidate = concat(["C.1(", [first, u8(second)], ")"])
+      if data_block(candidate).last() == (sum ^ 0x03) { return candidate }
     }
   }
 
-  panic("no value gives the check character {check}")
+  panic("no value gives the exclusive-or {sum}")
+}
+
+// A good readout with one reading, and this check character.
+pub fn readout_with_check(meter: Str, check: u8) -> List<u8> {
+  readout(meter, concat([reading_with_xor(check ^ '!' ^ 0x03), "\r\n!\r\n"]))
 }
