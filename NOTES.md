@@ -6,6 +6,10 @@
   sent it, and it may be the tail of a block in which a damaged byte looks like STX.
 - **Should one unreadable line cost the whole readout?** Here it does. An exclusive-or misses some
   damage, such as an added NUL, so a block that doesn't parse isn't trusted in part.
+- **Should a block with no closing `!` be refused outright?** The standard has the `!`, but the spec
+  doesn't mention it, so such a block is accepted unless what follows reads as the rest of it, up to
+  a second ETX. The first ETX may then be damage. That also refuses an intact block with no `!` if
+  the next message lost its start, and misses a false ETX if the rest is damaged or cut off too.
 - **Do captures keep the parity bit?** The spec takes the check over whole bytes, so all eight bits
   count and none is stripped. A capture of a 7E1 line that was made as 8N1 gives only errors.
 - **Whose is a slash that's both the right check character and the start of the next message?** If
@@ -37,8 +41,8 @@
 - Requests (`/?!` and `/?ADDRESS!`) and filler between messages are skipped silently. Any other
   bytes there are reported as stray, including programming mode's commands and sign-off.
 - An STX inside a block cuts that block off, and starts the next message.
-- Readings may be separated by CR, LF, spaces or nothing. The closing `!` may be missing, but
-  nothing except those separators may follow it.
+- Readings may be separated by CR, LF, spaces or nothing. Nothing except those separators may
+  follow the closing `!`.
 - A block with any byte other than printable ASCII, CR and LF is refused.
 - Addresses, values and units have no limit on their length, and may be empty. Values and units may
   hold `/` and `!`. A unit is all that follows the first asterisk, even if that has another.

@@ -29,10 +29,13 @@ For every capture, with the forms of lines, readings and requests that NOTES.md 
 - Every STX that doesn't directly follow an ETX starts exactly one message, whatever came before it.
 - A message is accepted if it has an identification line, a well-formed block, ETX and the right
   check character, and is otherwise refused. A slash that starts a request or the next block's
-  identification line doesn't count as a check character.
+  identification line doesn't count as a check character. A block with no closing `!` is also
+  refused if the rest of a block follows it, since its ETX may be a damaged byte.
+- A message with one byte of its block changed is refused, even if that byte now looks like STX or
+  ETX. The one exception is an ETX after the last reading, which costs no reading.
 - So nothing that comes before a good readout can lose it. This is also proved on its own, for a
-  line of the usual form with no other slash and no closing parenthesis, then CR LF and the block.
-  It leaves out a check character of `/` that's followed by a letter or `?`.
+  line of the usual form with no other slash and no closing parenthesis, then CR LF and a block
+  with its `!`. It leaves out a check character of `/` that's followed by a letter or `?`.
 - An accepted message has one reading for each opening parenthesis, in order. The value and the
   unit are exactly the bytes in those parentheses, split at the first asterisk. With no asterisk,
   there's no unit. The address is all that precedes them since the last reading, less leading

@@ -64,3 +64,14 @@ pub fn check_character(covered: [u8]) -> u8 {
 
   check
 }
+
+// Changing one byte always changes the exclusive-or.
+pub proof fn xor_shows_change(sent: [u8], arrived: [u8], at: Int) {
+  require sent.size == arrived.size and at >= 0
+  require every other in 0..sent.size { (arrived[other] != sent[other]) == (other == at) }
+  claim (xor_of(arrived) != xor_of(sent)) == (at < sent.size)
+
+  if sent.size > 0 {
+    xor_shows_change(sent[..sent.size - 1], arrived[..sent.size - 1], at)
+  }
+}

@@ -31,6 +31,22 @@ pub spec fn is_well_formed(block: [u8]) -> Bool {
   place_at(block, block.size) is :between_readings | :after_end
 }
 
+// The last byte that isn't a separator is the closing !.
+pub spec fn has_closing_mark(block: [u8]) -> Bool {
+  any mark in 0..block.size {
+    block[mark] == '!' and every at in mark + 1..block.size { block[at] is '\r' | '\n' | ' ' }
+  }
+}
+
+// The bytes are the end of some well-formed block, from inside or outside a pair of parentheses.
+pub spec fn is_tail(bytes: [u8]) -> Bool {
+  is_well_formed(bytes) or any close in 0..bytes.size {
+    (every at in 0..close { bytes[at] is ' '..='~' and bytes[at] is not '(' | ')' })
+      and bytes[close] == ')'
+      and is_well_formed(bytes[close + 1..])
+  }
+}
+
 // A run of bytes that each keep the place ends in that place.
 pub proof fn stays(block: [u8], from: Int, to: Int, place: Place) {
   require 0 <= from <= to <= block.size
@@ -44,4 +60,70 @@ pub proof fn stays_broken(block: [u8], from: Int) {
   claim if 0 <= from <= block.size and place_at(block, from) is :broken {
     not is_well_formed(block)
   }
+}
+
+pub proof fn has_no_control_byte(block: [u8]) {
+  require is_well_formed(block)
+  claim every at in 0..block.size { block[at] is ' '..='~' | '\r' | '\n' }
+
+  prove every at in 0..block.size { block[at] is ' '..='~' | '\r' | '\n' } by {
+    stays_broken(block, at + 1)
+  }
+}
+
+// A block can be cut anywhere, and what's left is a tail.
+pub proof fn leaves_tail(block: [u8], from: Int) {
+  require is_well_formed(block) and 0 <= from <= block.size
+  claim is_tail(block[from..])
+
+  stays_broken(block, from)
+  if place_at(block, from) is :in_parentheses {
+    size = block[from..].find_where(byte => byte is not ' '..='~' or byte is '(' | ')')
+      else block.size - from
+    stays(block, from, from + size, :in_parentheses)
+    stays_broken(block, from + size + 1)
+    prove from + size < block.size and block[from + size] == ')'
+    keeps_step(block, from + size + 1, block.size - from - size - 1)
+    prove block[from..][size + 1..] == block[from + size + 1..]
+    prove is_well_formed(block[from..][size + 1..]) and block[from..][size] == ')'
+  } else {
+    keeps_step(block, from, block.size - from)
+  }
+}
+
+// A reader that starts outside the parentheses falls into step with one that read the whole block.
+proof fn keeps_step(block: [u8], from: Int, size: Int) {
+  require 0 <= from <= from + size <= block.size
+  require place_at(block, from) is :between_readings | :in_address | :after_end
+
+  spec early = place_at(block, from + size)
+  spec late = place_at(block[from..], size)
+  claim early is :broken
+    or early == late
+    or (late is :between_readings and early is :in_address | :after_end)
+
+  if size > 0 { keeps_step(block, from, size - 1) }
+}
+
+// If the first `size` bytes are a block with its closing !, no reading comes after them.
+pub proof fn mark_is_last(block: [u8], size: Int) {
+  require 0 <= size <= block.size and is_well_formed(block)
+  require is_well_formed(block[..size]) and has_closing_mark(block[..size])
+  claim every at in size..block.size { block[at] != '(' }
+
+  prove every n in 0..=size { place_at(block[..size], n) == place_at(block, n) }
+  prove every mark in 0..size {
+    if block[mark] == '!' and every at in mark + 1..size { block[at] is '\r' | '\n' | ' ' } {
+      place_at(block, size) is :after_end
+    }
+  } by {
+    prove every n in mark + 1..=size {
+      if block[mark] == '!' and every at in mark + 1..size { block[at] is '\r' | '\n' | ' ' } {
+        place_at(block, n) is :after_end | :in_parentheses | :broken
+      }
+    }
+  }
+
+  prove every n in size..=block.size { place_at(block, n) is :after_end | :broken }
+  prove every at in size..block.size { block[at] != '(' } by { stays_broken(block, at + 1) }
 }

@@ -59,6 +59,18 @@ test "each problem has its own words" with scenarios {
   })
 }
 
+test "a block that a false ETX cut short is refused, and its rest is stray" with scenarios {
+  with_tool(() => {
+    write_file("in", concat([readout("/ISK5", "a(1)"), "(2)!", [0x03], "x"]))
+    expect run_command("in") == CommandResult {
+      exit_code: 1,
+      stderr: "readout: in: message 1 at byte 0 from /ISK5: refused: "
+        + "there's no closing !, and the data goes on after ETX\n"
+        + "readout: in: at byte 14: skipped 6 bytes outside any message\n",
+    }
+  })
+}
+
 test "a capture that's one byte short isn't taken for two readouts" with scenarios {
   first = readout("/ABC5", "C.1(0`)\r\n!\r\n")
   expect first.last() == '/'

@@ -12,6 +12,7 @@ pub type Refusal =
   | unverified(CheckFailure)
   | no_identification
   | malformed(Malformed)  // Its offset counts from the byte after STX.
+  | false_etx
 
 pub type CheckFailure = no_etx | no_check_character | mismatch(sent: u8, computed: u8)
 
@@ -45,6 +46,17 @@ spec fn passes_check(capture: [u8], block: Block) -> Bool {
     and not opens_message(capture, block.end + 1)
 }
 
+// The block has no closing !, and what follows its ETX reads as the rest of it, up to another ETX.
+spec fn is_continued(capture: [u8], block: Block) -> Bool {
+  0 <= block.start < block.end < capture.size
+    and not grammar.has_closing_mark(capture[block.start + 1..block.end])
+    and any close in block.end + 2..capture.size {
+      capture[close] == etx
+        and (every at in block.end + 1..close { capture[at] != stx and capture[at] != etx })
+        and grammar.is_tail(capture[block.end + 1..close])
+    }
+}
+
 spec fn is_faithful(capture: [u8], message: Message) -> Bool {
   block = message.block
   match message.outcome {
@@ -52,10 +64,12 @@ spec fn is_faithful(capture: [u8], message: Message) -> Bool {
       and message.meter is not none
       and is_well_formed(capture[block.start + 1..block.end])
       and registers.are_readings_of(capture[block.start + 1..block.end], readings)
+      and not is_continued(capture, block)
     :refused(:unverified(_)) => not passes_check(capture, block)
     :refused(:no_identification) => passes_check(capture, block) and message.meter is none
     :refused(:malformed(_)) =>
       passes_check(capture, block) and not is_well_formed(capture[block.start + 1..block.end])
+    :refused(:false_etx) => passes_check(capture, block) and is_continued(capture, block)
   }
 }
 
@@ -104,6 +118,10 @@ fn decode_message(capture: [u8], block: Block) -> Message {
     return Message { block, meter, outcome: :refused(:malformed(malformed)) }
   }
 
+  if goes_on_after_etx(capture, block) {
+    return Message { block, meter, outcome: :refused(:false_etx) }
+  }
+
   Message { block, meter, outcome: :accepted(readings) }
 }
 
@@ -132,6 +150,19 @@ fn starts_next_message(capture: [u8], at: Size) -> Bool {
   capture.get(opening) == stx and identification.find(capture[..opening])?.start == at
 }
 
+// Damage can put an ETX in the middle of a block, and the data byte after it may happen to pass for
+// the check character. A block that has its closing ! can't have been cut short in that way.
+fn goes_on_after_etx(capture: [u8], block: Block) -> Bool {
+  require block.start < block.end < capture.size
+  claim result == is_continued(capture, block)
+
+  if registers.ends_with_closing_mark(capture[block.start + 1..block.end]) { return false }
+
+  close = framing.find_delimiter(capture, block.end)
+  rest = capture[block.end + 1..close]
+  capture.get(close) == etx and not rest.is_empty() and registers.could_end_block(rest)
+}
+
 // A block and its right check character, with STX at `open` and ETX at `close`.
 spec fn is_good_block(capture: [u8], open: Int, close: Int) -> Bool {
   0 <= open < close < capture.size - 1
@@ -156,6 +187,7 @@ spec fn is_good_readout(capture: [u8], start: Int, open: Int, close: Int) -> Boo
     and capture[open - 2] == '\r'
     and capture[open - 1] == '\n'
     and is_good_block(capture, open, close)
+    and grammar.has_closing_mark(capture[open + 1..close])
 }
 
 // Whatever comes before a good readout, it gives its readings under its meter's name. What comes
@@ -176,9 +208,8 @@ pub proof fn good_readout_is_never_lost(capture: [u8], start: Size, open: Size, 
 
   prove identification.identifies(capture[..open], start, open - 2)
   prove not opens_message(capture, close + 1)
-  prove every at in open + 1..close { capture[at] != stx and capture[at] != etx } by {
-    grammar.stays_broken(capture[open + 1..close], at - open)
-  }
+
+  grammar.has_no_control_byte(capture[open + 1..close])
 }
 
 // A changed byte in a block gives no table, even if it looks like STX or ETX. The one exception is
@@ -191,6 +222,35 @@ pub proof fn changed_byte_is_caught(sent: [u8], capture: [u8], open: Size, close
   claim every message in decode(capture) {
     if message.block.start == open and message.outcome is :accepted(_) {
       capture[at] == etx and every later in at..close { sent[later] != '(' }
+    }
+  }
+
+  data = sent[open + 1..close]
+  grammar.has_no_control_byte(data)
+  prove every other in open + 1..close { sent[other] != stx and sent[other] != etx }
+  if capture[at] == etx {
+    block = Block { start: open, end: at }
+    prove every other: Block {
+      if other.start == open and framing.is_block(capture, other) { other == block }
+    }
+
+    prove capture[open + 1..at] == data[..at - open - 1]
+    if grammar.has_closing_mark(capture[open + 1..at]) {
+      if is_well_formed(capture[open + 1..at]) { grammar.mark_is_last(data, at - open - 1) }
+    } else if at + 1 < close {
+      grammar.leaves_tail(data, at - open)
+      prove capture[at + 1..close] == data[at - open..]
+      prove is_continued(capture, block)
+    } else {
+      prove grammar.place_at(data, data.size) is :between_readings | :after_end
+      prove sent[at] != '('
+    }
+  } else {
+    framing.xor_shows_change(sent[open + 1..close + 1], capture[open + 1..close + 1], at - open - 1)
+    prove every other: Block {
+      if other.start == open and framing.is_block(capture, other) {
+        not passes_check(capture, other)
+      }
     }
   }
 }

@@ -109,3 +109,23 @@ test "a control byte that's added to a block, or replaces a byte, never cuts a t
     }
   }
 }
+
+fn unclosed(check: u8) -> List<u8> { readout(first_meter, reading_with_xor(check ^ 0x03)) }
+
+test "a block with no closing ! is refused if the rest of a block follows it" {
+  rest = each("1.0(4711)\r\n!\r\n", "02.5*kW)\r\n")
+  expect refusals(concat([unclosed('1'), rest, [0x03, 'x']])) == [:false_etx]
+}
+
+test "a block with no closing ! is accepted if anything else follows it" {
+  sign_off = concat([[0x01], "B0", [0x03], "q"])
+  lost_stx = second().replace([0x02], "")
+  after = each(concat([""]), concat(["1.0(4711)\r\n"]), sign_off, lost_stx)
+  expect accepted_meters(concat([unclosed(u8(each(0..128))), after, second()]))
+    == ["/ISK5MT174", "/LGZ4ZMD"]
+}
+
+test "a block with its closing ! is accepted even if the rest of a block follows it" {
+  expect accepted_meters(concat([first(), second()[each(1..second().size)..]])).first()
+    == "/ISK5MT174"
+}
