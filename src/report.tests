@@ -184,3 +184,9 @@ test "no byte can be lost from a block, or from the slash after it, without a pr
     expect outline(capture).has('!')
   }
 }
+
+test "one long value doesn't pad every other row to its width" {
+  data = "C.1({"7".repeat(5000)})\r\n{"1.8.0(1*kWh)\r\n".repeat(1000)}!\r\n"
+  [:readout(_, table)] = describe(readout("/ABC5", data)) else panic("expected one table")
+  expect table.size < 2 * data.size
+}
