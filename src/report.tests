@@ -190,3 +190,13 @@ test "one long value doesn't pad every other row to its width" {
   [:readout(_, table)] = describe(readout("/ABC5", data)) else panic("expected one table")
   expect table.size < 2 * data.size
 }
+
+type Length = Int where 0 <= it <= 3000
+type Shape { name: Length, address: Length, value: Length, unit: Length, short_rows: Length }
+
+test "what's printed grows in step with the capture, whatever its shape" (shape: Shape) {
+  long = "{"a".repeat(shape.address)}({"7".repeat(shape.value)}*{"V".repeat(shape.unit)})"
+  capture = readout("/ABC5{"x".repeat(shape.name)}", long + "(*V)".repeat(shape.short_rows))
+  [:readout(heading, table)] = describe(capture) else panic("expected one table")
+  expect heading.size + table.size <= 100 * capture.size
+}
