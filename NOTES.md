@@ -46,6 +46,8 @@
 - A block with any byte other than printable ASCII, CR and LF is refused.
 - Addresses, values and units have no limit on their length, and may be empty. Values and units may
   hold `/` and `!`. A unit is all that follows the first asterisk, even if that has another.
+- An address or a value of more than 128 characters doesn't widen its column. It's shown whole, and
+  pushes the rest of its own row to the right.
 - Registers are shown in the order sent, and one that's sent twice is shown twice.
 - Messages are numbered from 1 in each capture, counting the refused ones.
 - When several exit codes apply, the highest is used. A closed output pipe ends the run with 141.

@@ -41,7 +41,8 @@ For every capture, with the forms of lines, readings and requests that NOTES.md 
   there's no unit. The address is all that precedes them since the last reading, less leading
   separators.
 - There's one table for each accepted message, in order, and no other. Its heading ends with the
-  whole identification line that precedes the block, and its rows hold each reading's exact bytes.
+  whole identification line that precedes the block, and each reading has a line of its exact
+  bytes, with spaces between the address, the value and the unit.
 - Every byte is in an accepted message, is filler or part of a request, or is covered by a reported
   problem. No byte is in two messages, unless the first was cut off before ETX.
 - Each refused message is a problem, and so is a capture with no readout. A capture of accepted
@@ -52,12 +53,12 @@ For every capture, with the forms of lines, readings and requests that NOTES.md 
 - Decoding a capture and wording the results never crashes or loops forever, given enough memory.
 
 ## What's only tested
-- Laying the rows out in columns, which a library does. The proof stops at the cells.
+- That the columns line up.
 - The words of each problem, the reason given for a failed check or a malformed block, and the
   numbers and offsets that are printed.
 - Reading the command line, opening the files that it names, and the exit codes for a wrong option
   and for lost output.
-- That the time taken grows in step with the size of the capture.
+- That the time taken and the output grow in step with the size of the capture.
 
 ## What can't be caught
 An exclusive-or misses some damage, such as two digits that are swapped, and it doesn't cover the

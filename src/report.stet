@@ -1,39 +1,14 @@
 // Words what a capture holds: a table for each readout, and a line for each problem.
-import unicode
+import ./columns
 import ./framing { etx }
 import ./messages { Message, Refusal }
-import ./registers { Reading }
+import ./registers
 import ./strays
 
 pub type Item = readout(heading: Text, table: Text) | problem(about: Span, words: Text)
 
 // The bytes of a capture from `start` up to `end`.
 pub data Span { start: Int, end: Int }
-
-// The address, the value and the unit each have a cell, byte for byte. With no unit, there's no
-// cell.
-spec fn is_row_of(row: [Text], reading: Reading) -> Bool {
-  row.size >= 2
-    and row[0].bytes == reading.address
-    and row[1].bytes == reading.value
-    and match reading.unit {
-      some(unit) => row.size == 3 and row[2].bytes == unit
-      none => row.size == 2
-    }
-}
-
-spec fn are_rows_of(rows: [List<Text>], readings: [Reading]) -> Bool {
-  rows.size == readings.size + 1
-    and rows[0] == ["ADDRESS", "VALUE", "UNIT"]
-    and every i, reading in readings { is_row_of(rows[i + 1], reading) }
-}
-
-spec fn is_table_of(table: Str, readings: [Reading]) -> Bool {
-  opaque
-  any rows: List<List<Text>> {
-    are_rows_of(rows, readings) and unicode.format_table(rows, []) == table
-  }
-}
 
 // The item has all of the message's readings, under the name of its meter.
 spec fn shows(item: Item, message: Message) -> Bool {
@@ -42,7 +17,7 @@ spec fn shows(item: Item, message: Message) -> Bool {
     and message.outcome is :accepted(readings)
     and message.meter is some(meter)
     and heading.bytes.ends_with(" from ".bytes + meter.line)
-    and is_table_of(table, readings)
+    and columns.is_table_of(table, readings)
 }
 
 // There's one table for each accepted message, in order, and no other.
@@ -180,7 +155,7 @@ fn describe_message(number: Int, message: Message) -> Item {
   if message.meter is some(meter) { heading.add(" from {meter.line.utf8_lossy()}") }
 
   match message.outcome {
-    :accepted(readings) => :readout(heading, format_readings(readings))
+    :accepted(readings) => :readout(heading, columns.format_table(readings))
     :refused(refusal) => :problem(
       Span { start: message.start(), end: message.end() },
       "{heading}: refused: {explain(refusal, message.block.start + 1)}",
@@ -198,22 +173,6 @@ fn explain(refusal: Refusal, data_start: Int) -> Text {
     :false_etx => "there's no closing !, and the data goes on after ETX"
     :malformed(malformed) => "byte {data_start + malformed.at}: {malformed.mistake.message}"
   }
-}
-
-fn format_readings(readings: [Reading]) -> Text {
-  proved require every reading in readings { reading.is_printable() }
-  claim is_table_of(result, readings)
-
-  var rows: List<List<Text>> = [["ADDRESS", "VALUE", "UNIT"]]
-  for index, reading in readings {
-    invariant are_rows_of(rows, readings[..index])
-
-    var row: List<Text> = [reading.address.utf8_lossy(), reading.value.utf8_lossy()]
-    if reading.unit is some(unit) { row.push(unit.utf8_lossy()) }
-    rows.push(row)
-  }
-
-  unicode.format_table(rows, [])
 }
 
 // The bytes from `start` up to `end` are filler and whole requests.

@@ -44,3 +44,6 @@ expect_result "a long unit that was cut off" "1 0 2"
 # No block has a closing !, so each makes the decoder look ahead for the rest of it.
 repeat '/ABC5\r\n\002a(1)\003R(2)\003x' 17 > in
 expect_result "many false ETXs" "1 0 262144"
+
+{ printf '/LGZ4\r\n\002('; repeat 7 20; printf ')'; repeat '(1*kWh)' 18; printf '!\r\n\003$'; } > in
+expect_result "one long value among many short ones" "0 262144 0"
