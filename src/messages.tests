@@ -129,3 +129,7 @@ test "a block with its closing ! is accepted even if the rest of a block follows
   expect accepted_meters(concat([first(), second()[each(1..second().size)..]])).first()
     == "/ISK5MT174"
 }
+
+test "an intact readout is accepted if its meter's name has a closing parenthesis" {
+  expect accepted_meters(readout("/ABC5Type 1)", first_data)) == ["/ABC5Type 1)"]
+}
