@@ -41,7 +41,7 @@ spec fn is_closed_later(before: [u8], start: Int, end: Int) -> Bool {
 }
 
 // The previous parenthesis on the line is an opening one, and isn't a check character.
-spec fn is_opened_earlier(before: [u8], start: Int) -> Bool {
+pub spec fn is_opened_earlier(before: [u8], start: Int) -> Bool {
   start <= before.size and any open in 0..start {
     before[open] == '('
       and (open == 0 or before[open - 1] != etx)

@@ -172,28 +172,38 @@ spec fn is_good_block(capture: [u8], open: Int, close: Int) -> Bool {
     and capture[close + 1] == framing.xor_of(capture[open + 1..close + 1])
 }
 
-// A readout as the standard gives it, with its slash at `start`.
-spec fn is_good_readout(capture: [u8], start: Int, open: Int, close: Int) -> Bool {
+// A readout as the standard gives it. Its meter's name is `start..end`, and spaces may pad that.
+spec fn is_good_readout(capture: [u8], start: Int, end: Int, open: Int, close: Int) -> Bool {
   0 <= start
-    and start + 7 <= open < close < capture.size - 1
+    and start + 5 <= end <= open - 2
+    and is_good_block(capture, open, close)
+    and grammar.has_closing_mark(capture[open + 1..close])
     and capture[start] == '/'
     and capture[start + 1] is 'A'..='Z'
     and (every at in start + 2..start + 4 { capture[at] is 'A'..='Z' | 'a'..='z' })
     and capture[start + 4] is '0'..='9' | 'A'..='Z' | ' '
-    and (every at in start + 5..open - 2 {
-      capture[at] is ' '..='~' and capture[at] is not '/' | ')'
-    })
-    and capture[open - 3] != ' '
+    and (every at in start + 5..end { capture[at] is ' '..='~' and capture[at] != '/' })
+    and capture[end - 1] != ' '
+    and (every at in end..open - 2 { capture[at] == ' ' })
     and capture[open - 2] == '\r'
     and capture[open - 1] == '\n'
-    and is_good_block(capture, open, close)
-    and grammar.has_closing_mark(capture[open + 1..close])
 }
 
-// Whatever comes before a good readout, it gives its readings under its meter's name. What comes
-// after it matters only if that could make a check character of / the start of a message.
-pub proof fn good_readout_is_never_lost(capture: [u8], start: Size, open: Size, close: Size) {
-  require is_good_readout(capture, start, open, close)
+// Whatever comes before a good readout, it gives its readings under its meter's name.
+pub proof fn good_readout_is_never_lost(
+  capture: [u8],
+  start: Size,
+  end: Size,
+  open: Size,
+  close: Size,
+) {
+  require is_good_readout(capture, start, end, open, close)
+
+  // A name that closes the parenthesis of a reading that was cut off looks just like a reading.
+  require not identification.is_opened_earlier(capture[..open], start)
+    or every at in start..end { capture[at] != ')' }
+
+  // What comes after it matters only if that could make a check character of / start a message.
   require capture[close + 1] != '/'
     or close + 2 == capture.size
     or capture[close + 2] is not '?' | 'A'..='Z' | 'a'..='z'
@@ -203,10 +213,10 @@ pub proof fn good_readout_is_never_lost(capture: [u8], start: Size, open: Size, 
       and registers.are_readings_of(capture[open + 1..close], readings)
       and message.meter is some(meter)
       and meter.start == start
-      and meter.line == capture[start..open - 2]
+      and meter.line == capture[start..end]
   }
 
-  prove identification.identifies(capture[..open], start, open - 2)
+  prove identification.identifies(capture[..open], start, end)
   prove not opens_message(capture, close + 1)
 
   grammar.has_no_control_byte(capture[open + 1..close])
