@@ -34,8 +34,8 @@
 
 ## Other rules that a user would notice
 - An identification line is a slash, three letters and any printable text, up to a line end. If a
-  line has several such slashes outside parentheses, it starts at the last. Inside a reading that
-  was cut off, it needs the usual form that's given above.
+  line has several such slashes outside parentheses, it starts at the last. After a parenthesis that
+  isn't closed, or before one that wasn't opened, it needs the usual form that's given above.
 - Between that line and STX there may be one acknowledgement (ACK and three letters or digits) and
   filler (NUL, CR, LF and spaces). Anything else there leaves the block with no identification.
 - Requests (`/?!` and `/?ADDRESS!`) and filler between messages are skipped silently. Any other

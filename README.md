@@ -33,9 +33,9 @@ For every capture, with the forms of lines, readings and requests that NOTES.md 
   refused if the rest of a block follows it, since its ETX may be a damaged byte.
 - A message with one byte of its block changed is refused, even if that byte now looks like STX or
   ETX. The one exception is an ETX after the last reading, which costs no reading.
-- So nothing that comes before a good readout can lose it. This is also proved on its own, for a
-  line of the usual form with no other slash and no closing parenthesis, then CR LF and a block
-  with its `!`. It leaves out a check character of `/` that's followed by a letter or `?`.
+- Nothing that comes before a good readout can lose it, if it has a line of the usual form with no
+  other slash, then CR LF, then a block with its `!`. That leaves out a name with a `)` right after
+  a cut inside parentheses, and a check character of `/` that's followed by a letter or `?`.
 - An accepted message has one reading for each opening parenthesis, in order. The value and the
   unit are exactly the bytes in those parentheses, split at the first asterisk. With no asterisk,
   there's no unit. The address is all that precedes them since the last reading, less leading

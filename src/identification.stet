@@ -49,12 +49,20 @@ pub spec fn is_opened_earlier(before: [u8], start: Int) -> Bool {
   }
 }
 
+spec fn starts_as_usual(before: [u8], start: Int, end: Int) -> Bool {
+  0 <= start
+    and start + 4 < end <= before.size
+    and before[start + 1] is 'A'..='Z'
+    and before[start + 4] is '0'..='9' | 'A'..='Z' | ' '
+}
+
 spec fn may_start_line(before: [u8], start: Int, end: Int) -> Bool {
   0 <= start
     and start + 4 <= end <= before.size
     and before[start] == '/'
     and (every at in start + 1..start + 4 { before[at] is 'A'..='Z' | 'a'..='z' })
-    and not is_closed_later(before, start, end)
+    and (not is_closed_later(before, start, end)
+      or (not is_opened_earlier(before, start) and starts_as_usual(before, start, end)))
 }
 
 // `before` is all that precedes a block's STX, and `start..end` is that block's identification
@@ -64,10 +72,7 @@ pub spec fn identifies(before: [u8], start: Int, end: Int) -> Bool {
     and may_start_line(before, start, end)
     and (every at in start..end { before[at] is ' '..='~' })
     and (every later in start + 1..end { not may_start_line(before, later, end) })
-    and (not is_opened_earlier(before, start)
-      or (start + 4 < end
-        and before[start + 1] is 'A'..='Z'
-        and before[start + 4] is '0'..='9' | 'A'..='Z' | ' '))
+    and (not is_opened_earlier(before, start) or starts_as_usual(before, start, end))
 }
 
 // `meter` is the block's one identification line, whole, and is none only if there's no such line.
@@ -93,21 +98,29 @@ pub fn find(before: [u8]) -> Identification? {
   end = try find_line_end(before)
 
   // A slash inside parentheses is part of a reading, as in (500*imp/kWh).
-  var is_in_parentheses = false
+  var is_closed = false, is_in_parentheses = false
   for start in reverse 0..end {
-    invariant is_in_parentheses == is_closed_later(before, start, end)
+    invariant is_closed == is_closed_later(before, start, end)
+    invariant is_in_parentheses == (is_closed and is_opened_earlier(before, start))
     invariant every later in start..end { not may_start_line(before, later, end) }
 
     byte = before[start]
     if byte is not ' '..='~' { break }
-    if byte is '(' | ')' { is_in_parentheses = byte == ')' }
+    if byte is '(' | ')' {
+      is_closed = byte == ')'
+      is_in_parentheses = is_closed and is_inside_reading(before, start)
+    }
 
     line = before[start..end]
     if is_in_parentheses or not starts_with_maker(line) { continue }
 
-    // A reading that was cut off has lost its closing parenthesis, so there only the line's form
-    // tells the rest of a unit, such as /kWh, from the next meter's name.
-    if not has_usual_form(line) and is_inside_reading(before, start) { return none }
+    // A reading that lost its start or its end has just one parenthesis, so there only the line's
+    // form tells the rest of a unit, such as /kWh, from a meter's name.
+    if not has_usual_form(line) {
+      if is_closed { continue }
+      if is_inside_reading(before, start) { return none }
+    }
+
     return Identification { start, line }
   }
 

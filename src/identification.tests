@@ -47,3 +47,9 @@ test "a name of an unusual form is found anywhere but inside a reading" {
   expect found("{each("", "C.3(500)", "C.3(500\r\n")}{line}\r\n") == line
   expect found(concat(["C.3(500)", [0x03, u8(each(0..256))], line, "\r\n"])) == line
 }
+
+test "a closing parenthesis is part of a name, unless it could end a reading" {
+  line = each("/ABC5Type 1)", "/ABC5a)b(c)", "/ABC5 /kWh)")
+  expect found("{each("", "C.3(500)", "C.3(500\r\n")}{line}\r\n") == line
+  expect found(each("imp/kWh)\r\n", "C.3(500*imp/KVARH)\r\n")) == none
+}

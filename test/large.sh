@@ -47,3 +47,6 @@ expect_result "many false ETXs" "1 0 262144"
 
 { printf '/LGZ4\r\n\002('; repeat 7 20; printf ')'; repeat '(1*kWh)' 18; printf '!\r\n\003$'; } > in
 expect_result "one long value among many short ones" "0 262144 0"
+
+{ printf 'C.3('; repeat '/KVARH' 20; printf ')'; repeat '/kWh)' 20; printf '\r\n\002'; } > in
+expect_result "a long line of units, with and without their opening parentheses" "1 0 2"
