@@ -49,7 +49,7 @@ For every capture, with the forms of lines, readings and requests that NOTES.md 
   messages, filler and requests has none.
 - Unless output is lost, a capture's tables are all that's printed for it on standard output, and
   each problem is reported once on standard error. Its exit code is 1 if it has a problem, 2 if it
-  can't be read, and otherwise 0. The command exits with 0 only if every capture did.
+  can't be read, and otherwise 0. The command exits with the highest of its captures' codes.
 - Decoding a capture and wording the results never crashes or loops forever, given enough memory.
 
 ## What's only tested

@@ -87,6 +87,10 @@ fn print_captures(files: [cli.FileOrDash]) -> u8 {
     print_capture never failed and every print_capture(_) returned code { code <= result }
   }
 
+  claim if succeeds {
+    any print_capture(_) returned code { code == result }
+  }
+
   if files.is_empty() { return print_capture(none) }
 
   var exit_code = all_decoded
@@ -96,7 +100,11 @@ fn print_captures(files: [cli.FileOrDash]) -> u8 {
 
 fn main() -> u8 {
   claim never uses Stdout except [print_items, cli.read, cli.report]
+  claim cli.report called
+    or print_captures failed _
+    or any print_captures(_) returned code { code == result }
   claim if result == 0 { print_captures returned 0 or cli.report called }
+  claim cli.report called == (cli.read failed _)
   claim if result == 0 {
     print_capture never failed and every print_capture(_) returned code { code == 0 }
   }
