@@ -3,7 +3,8 @@
 ## Open questions about the spec
 - **Is a data block with no identification line worth showing?** The spec says that a readout has
   one, so such a block is refused even if its check character is right. Nothing says which meter
-  sent it, and it may be the tail of a block in which a damaged byte looks like STX.
+  sent it, and it may be the tail of a block in which a damaged byte looks like STX. That also
+  refuses a block that a meter repeats after NAK, without its line.
 - **Should one unreadable line cost the whole readout?** Here it does. An exclusive-or misses some
   damage, such as an added NUL, so a block that doesn't parse isn't trusted in part.
 - **Should a block with no closing `!` be refused outright?** The standard has the `!`, but the spec
@@ -21,7 +22,12 @@
   its end, or a message that was cut off and then a meter of that name, so rules 2 and 5 can't both
   hold for every name. Inside an open parenthesis, a line counts only if it has the usual form: its
   first letter is a capital, and a digit, a capital or a space follows the three letters. So there a
-  meter called `/abc5` is refused, and a unit such as `/KVARH` still passes for a meter.
+  meter called `/abc5`, `/ABC:1` or `/ABC5a)` is refused, though the standard allows the last two,
+  and a unit such as `/KVARH` still passes for a meter.
+- **May a name or an address hold a slash?** The standard bans it from both, and here a slash and
+  three letters in either can start a line. So `/ABC5Meter/Rev1` is shown as `/Rev1`, after stray
+  bytes. If a byte after the line `x/ABC(1)` is damaged into STX, and the check happens to match,
+  the rest of the block is shown as from `/ABC(1)`. Both exit with 1.
 
 ## Rules that must always hold
 1. I never see a reading from a message whose check character is wrong or missing.
@@ -35,7 +41,8 @@
 ## Other rules that a user would notice
 - An identification line is a slash, three letters and any printable text, up to a line end. If a
   line has several such slashes outside parentheses, it starts at the last. After a parenthesis that
-  isn't closed, or before one that wasn't opened, it needs the usual form that's given above.
+  isn't closed, or before one that wasn't opened, it needs the usual form that's given above. Spaces
+  at its end are dropped first.
 - Between that line and STX there may be one acknowledgement (ACK and three letters or digits) and
   filler (NUL, CR, LF and spaces). Anything else there leaves the block with no identification.
 - Requests (`/?!` and `/?ADDRESS!`) and filler between messages are skipped silently. Any other

@@ -32,7 +32,8 @@ For every capture, with the forms of lines, readings and requests that NOTES.md 
   identification line doesn't count as a check character. A block with no closing `!` is also
   refused if the rest of a block follows it, since its ETX may be a damaged byte.
 - A message with one byte of its block changed is refused, even if that byte now looks like STX or
-  ETX. The one exception is an ETX after the last reading, which costs no reading.
+  ETX. The one exception is an ETX after the last reading, which costs no reading. That the bytes
+  after a false STX give no table of their own is only tested, and NOTES.md has an exception.
 - Nothing that comes before a good readout can lose it, if it has a line of the usual form with no
   other slash, then CR LF, then a block with its `!`. That leaves out a name with a `)` right after
   a cut inside parentheses, and a check character of `/` that's followed by a letter or `?`.
