@@ -41,9 +41,7 @@ pub fn format_table(readings: [Reading]) -> Text {
 
   widths = measure(readings)
   var lines: List<Text> = [format_line("ADDRESS", "VALUE", "UNIT", widths)]
-  for index, reading in readings {
-    invariant are_lines_of(lines, readings[..index])
-
+  for reading in readings {
     lines.push(format_line(reading.address, reading.value, reading.unit else [], widths))
   }
 

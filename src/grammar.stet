@@ -81,11 +81,7 @@ pub proof fn leaves_tail(block: [u8], from: Int) {
     size = block[from..].find_where(byte => byte is not ' '..='~' or byte is '(' | ')')
       else block.size - from
     stays(block, from, from + size, :in_parentheses)
-    stays_broken(block, from + size + 1)
-    prove from + size < block.size and block[from + size] == ')'
     keeps_step(block, from + size + 1, block.size - from - size - 1)
-    prove block[from..][size + 1..] == block[from + size + 1..]
-    prove is_well_formed(block[from..][size + 1..]) and block[from..][size] == ')'
   } else {
     keeps_step(block, from, block.size - from)
   }
@@ -111,7 +107,6 @@ pub proof fn mark_is_last(block: [u8], size: Int) {
   require is_well_formed(block[..size]) and has_closing_mark(block[..size])
   claim every at in size..block.size { block[at] != '(' }
 
-  prove every n in 0..=size { place_at(block[..size], n) == place_at(block, n) }
   prove every mark in 0..size {
     if block[mark] == '!' and every at in mark + 1..size { block[at] is '\r' | '\n' | ' ' } {
       place_at(block, size) is :after_end

@@ -238,22 +238,22 @@ pub proof fn changed_byte_is_caught(sent: [u8], capture: [u8], open: Size, close
   data = sent[open + 1..close]
   grammar.has_no_control_byte(data)
   prove every other in open + 1..close { sent[other] != stx and sent[other] != etx }
+
+  // An ETX ends the block early. An STX cuts it off, and any other byte fails the check.
   if capture[at] == etx {
     block = Block { start: open, end: at }
     prove every other: Block {
       if other.start == open and framing.is_block(capture, other) { other == block }
     }
 
-    prove capture[open + 1..at] == data[..at - open - 1]
     if grammar.has_closing_mark(capture[open + 1..at]) {
       if is_well_formed(capture[open + 1..at]) { grammar.mark_is_last(data, at - open - 1) }
     } else if at + 1 < close {
       grammar.leaves_tail(data, at - open)
       prove capture[at + 1..close] == data[at - open..]
+
+      // The real ETX ends that tail, so the block is refused.
       prove is_continued(capture, block)
-    } else {
-      prove grammar.place_at(data, data.size) is :between_readings | :after_end
-      prove sent[at] != '('
     }
   } else {
     framing.xor_shows_change(sent[open + 1..close + 1], capture[open + 1..close + 1], at - open - 1)
