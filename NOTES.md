@@ -1,33 +1,7 @@
 # Notes
 
 ## Open questions about the spec
-- **Is a data block with no identification line worth showing?** The spec says that a readout has
-  one, so such a block is refused even if its check character is right. Nothing says which meter
-  sent it, and it may be the tail of a block in which a damaged byte looks like STX. That also
-  refuses a block that a meter repeats after NAK, without its line.
-- **Should one unreadable line cost the whole readout?** Here it does. An exclusive-or misses some
-  damage, such as an added NUL, so a block that doesn't parse isn't trusted in part.
-- **Should a block with no closing `!` be refused outright?** The standard has the `!`, but the spec
-  doesn't mention it, so such a block is accepted unless what follows reads as the rest of it, up to
-  a second ETX. The first ETX may then be damage. That also refuses an intact block with no `!` if
-  the next message lost its start, and misses a false ETX if the rest is damaged or cut off too.
-- **Do captures keep the parity bit?** The spec takes the check over whole bytes, so all eight bits
-  count and none is stripped. A capture of a 7E1 line that was made as 8N1 gives only errors.
-- **Whose is a slash that's both the right check character and the start of the next message?** If
-  it starts a whole request or the next block's identification line, the capture has lost one of two
-  slashes, and nothing says which. The first message is then refused as having no check character,
-  and the second is shown. That keeps rules 1 and 2 either way, but refuses an intact message if the
-  loss was the second's. Any other byte after ETX is taken as the check character.
-- **Is `/kWh` after `C.3(500*imp` a unit or a meter?** The same bytes could be a reading that lost
-  its end, or a message that was cut off and then a meter of that name, so rules 2 and 5 can't both
-  hold for every name. Inside an open parenthesis, a line counts only if it has the usual form: its
-  first letter is a capital, and a digit, a capital or a space follows the three letters. So there a
-  meter called `/abc5`, `/ABC:1` or `/ABC5a)` is refused, though the standard allows the last two,
-  and a unit such as `/KVARH` still passes for a meter.
-- **May a name or an address hold a slash?** The standard bans it from both, and here a slash and
-  three letters in either can start a line. So `/ABC5Meter/Rev1` is shown as `/Rev1`, after stray
-  bytes. If a byte after the line `x/ABC(1)` is damaged into STX, and the check happens to match,
-  the rest of the block is shown as from `/ABC(1)`. Both exit with 1.
+None.
 
 ## Rules that must always hold
 1. I never see a reading from a message whose check character is wrong or missing.
@@ -37,12 +11,29 @@
 4. A reading shows a unit only if the meter sent that unit with that value.
 5. A readout's table has all of its readings, under the name of the meter that sent them.
 6. If any of a capture couldn't be decoded, I'm told, and the exit code isn't 0.
+7. A picked cell holds exactly what was sent for that register and part in that row's readout. If
+   there's no one such value, it's empty, I'm told, and the exit code isn't 0.
+8. `--csv` has every value that the tables have, once and in order, and nothing from a refused
+   message.
+9. A CSV reader gets back exactly the meter's characters, each in its right column.
 
 ## Other rules that a user would notice
 - An identification line is a slash, three letters and any printable text, up to a line end. If a
   line has several such slashes outside parentheses, it starts at the last. After a parenthesis that
-  isn't closed, or before one that wasn't opened, it needs the usual form that's given above. Spaces
-  at its end are dropped first.
+  isn't closed, or before one that wasn't opened, it needs the usual form: its first letter is a
+  capital, and a digit, a capital or a space follows the three letters. Spaces at its end are
+  dropped first.
+- A block with no identification line is refused even if its check character is right, since nothing
+  says which meter sent it. That includes a block that a meter repeats after NAK, without its line.
+- One unreadable line costs the whole readout. An exclusive-or misses some damage, such as an added
+  NUL, so a block that doesn't parse isn't trusted in part.
+- A block with no closing `!` is accepted unless what follows reads as the rest of it, up to a
+  second ETX. The first ETX may then be damage.
+- All eight bits of a byte count, and no parity bit is stripped. So a capture of a 7E1 line that was
+  made as 8N1 gives only errors.
+- A slash after ETX that starts a whole request or the next block's identification line belongs to
+  the next message. The first is refused as having no check character, even if a slash would be
+  right. Any other byte after ETX is taken as the check character.
 - Between that line and STX there may be one acknowledgement (ACK and three letters or digits) and
   filler (NUL, CR, LF and spaces). Anything else there leaves the block with no identification.
 - Requests (`/?!` and `/?ADDRESS!`) and filler between messages are skipped silently. Any other
@@ -58,3 +49,36 @@
 - Registers are shown in the order sent, and one that's sent twice is shown twice.
 - Messages are numbered from 1 in each capture, counting the refused ones.
 - When several exit codes apply, the highest is used. A closed output pipe ends the run with 141.
+
+### CSV
+- The run has one header, even if no row follows, and each line ends with LF. A cell is quoted only
+  if it has a comma or a double quote, which is then doubled. Nothing else is added or trimmed.
+- The `capture` cell is the name that a table's heading gives, so a control character in a file's
+  name is shown as U+FFFD.
+- A register is a value with an address, and the values without one that follow it, even on later
+  lines. These are its parts, numbered from 1. Values before a readout's first address make one
+  register with an empty address, which no name can pick.
+- A name's ADDRESS matches an address as sent, or less all up to and including its first colon, or
+  less a final `*255`, or less both. Case and spaces count.
+- A name is missing if no register matches, or the only one has no such part. A value that was sent
+  empty isn't missing.
+- A name is ambiguous if several registers match, even if they agree on the part that it asks for,
+  or only one of them has it. Repeats with the same address as sent, values and units count as one.
+  An empty unit, as in `(1*)`, is the same there as no unit, since both are shown as a blank.
+- Each missing or ambiguous name gets its own line on standard error, for each readout.
+- The command line is wrong if `--pick` is given twice, an ADDRESS is empty or isn't printable
+  ASCII, or what follows a name's first slash isn't a whole number from 1 up. That number is digits
+  alone, of any length, and may start with zeros. The header has each name as it was typed.
+
+### Limits
+- An intact block with no `!` is refused if the next message lost its start. A false ETX is missed
+  if the rest of its block is damaged or cut off too.
+- An intact message whose check character is a slash is refused if the next message lost its slash.
+- `/kWh` after `C.3(500*imp` could be a unit or a meter, so rules 2 and 5 can't both hold for every
+  name. Inside an open parenthesis, a meter called `/abc5`, `/ABC:1` or `/ABC5a)` is refused, though
+  the standard allows the last two, and a unit such as `/KVARH` passes for a meter.
+- A slash and three letters in a name or an address, where the standard bans them, can start a line.
+  So `/ABC5Meter/Rev1` is shown as `/Rev1`, after stray bytes. If a byte after the line `x/ABC(1)`
+  is damaged into STX, and the check happens to match, the rest of the block is shown as from
+  `/ABC(1)`. Both exit with 1.
+- A name can't hold a comma, and its ADDRESS can't hold a slash. `--csv` shows such registers.

@@ -65,4 +65,4 @@ For every capture, with the forms of lines, readings and requests that NOTES.md 
 An exclusive-or misses some damage, such as two digits that are swapped, and it doesn't cover the
 identification line. So a name that's damaged into another name is shown as it arrived. A lost check
 character goes unnoticed if the next byte happens to match, apart from the slashes above. NOTES.md
-starts with the captures that can be read in two ways, and says which way is taken.
+ends with the limits: the captures that can be read in two ways, and which way is taken.
