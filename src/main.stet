@@ -5,7 +5,8 @@ import cli
 import io
 import printf
 import system
-import ./report { Item }
+import ./layout { Piece }
+import ./report
 
 // Decodes captured IEC 62056-21 meter readouts into tables of registers. Reads standard input if
 // there's no FILE, or if FILE is -.
@@ -22,37 +23,37 @@ fn complain(exit_code: u8, message: Str) -> u8 {
   io.report(exit_code, "readout: {system.unquoted_line(message)}")
 }
 
-spec fn has_problem(items: [Item]) -> Bool {
-  any item in items { item is :problem(_, _) }
+spec fn has_problem(pieces: [Piece]) -> Bool {
+  any piece in pieces { piece is :problem(_) }
 }
 
-spec fn output_for(name: [u8], item: Item) -> [u8] {
-  match item {
-    :readout(heading, table) => name + ": ".bytes + heading.bytes + ['\n'] + table.bytes + ['\n']
-    :problem(_, _) => []
+spec fn output_for(name: [u8], piece: Piece) -> [u8] {
+  match piece {
+    :table(heading, table) => name + ": ".bytes + heading.bytes + ['\n'] + table.bytes + ['\n']
+    :problem(_) => []
   }
 }
 
-// Returns the exit code for these items, and fails only if output was lost.
-fn print_items(name: Str, items: [Item]) -> u8 {
+// Returns the exit code for these pieces, and fails only if output was lost.
+fn print_pieces(name: Str, pieces: [Piece]) -> u8 {
   claim if succeeds {
-    result == if has_problem(items) { 1 } else { 0 }
+    result == if has_problem(pieces) { 1 } else { 0 }
   }
 
   claim if succeeds {
-    io.printed() == items.flat_map(item => output_for(name.bytes, item))
+    io.printed() == pieces.flat_map(piece => output_for(name.bytes, piece))
   }
 
   claim if succeeds {
-    io.report.calls.size == items.count(item => item is :problem(_, _))
+    io.report.calls.size == pieces.count(piece => piece is :problem(_))
   }
 
   var exit_code = all_decoded
   io.with_stdout(
-    add => for item in items {
-      match item {
-        :readout(heading, table) => add("{name}: {heading}\n{table}\n")
-        :problem(_, problem) => exit_code = complain(capture_damaged, "{name}: {problem}")
+    add => for piece in pieces {
+      match piece {
+        :table(heading, table) => add("{name}: {heading}\n{table}\n")
+        :problem(problem) => exit_code = complain(capture_damaged, "{name}: {problem}")
       }
     }
   )
@@ -62,12 +63,12 @@ fn print_items(name: Str, items: [Item]) -> u8 {
 
 // Returns the exit code for this capture, and fails only if output was lost.
 fn print_capture(file: cli.File?) -> u8 {
-  claim print_items.calls.size <= 1
+  claim print_pieces.calls.size <= 1
   claim if succeeds {
     (result == 2 and (io.reader_or_stdin failed _ or io.Reader.read_all failed _))
       or any io.Reader.read_all(_) returned capture {
-        any print_items(_, items) returned code {
-          items == report.describe(capture) and result == code
+        any print_pieces(_, pieces) returned code {
+          pieces == layout.arrange(report.describe(capture)) and result == code
         }
       }
   }
@@ -77,7 +78,7 @@ fn print_capture(file: cli.File?) -> u8 {
   }
 
   name = printf.replace_control_chars(file?.text() else "standard input")
-  print_items(name, report.describe(capture))
+  print_pieces(name, layout.arrange(report.describe(capture)))
 }
 
 // Goes on past a bad capture, and returns the gravest exit code.
@@ -99,7 +100,7 @@ fn print_captures(files: [cli.FileOrDash]) -> u8 {
 }
 
 fn main() -> u8 {
-  claim never uses Stdout except [print_items, cli.read, cli.report]
+  claim never uses Stdout except [print_pieces, cli.read, cli.report]
   claim cli.report called
     or print_captures failed _
     or any print_captures(_) returned code { code == result }

@@ -1,11 +1,24 @@
-// Words what a capture holds: a table for each readout, and a line for each problem.
-import ./columns
+// Says what a capture holds: its accepted readouts, and a line for each problem.
 import ./framing { etx }
 import ./messages { Message, Refusal }
-import ./registers
+import ./registers { Reading }
 import ./strays
 
-pub type Item = readout(heading: Text, table: Text) | problem(about: Span, words: Text)
+pub type Item = readout(Readout) | problem(about: Span, words: Text)
+
+// An accepted message. `meter` is its identification line.
+pub data Readout { number: Int, heading: Text, meter: [u8], readings: List<Reading> }
+
+// Such bytes are turned into text with no change.
+pub spec fn Readout.is_printable(self) -> Bool {
+  registers.is_printable(@meter) and every reading in @readings { reading.is_printable() }
+}
+
+pub spec fn are_printable(items: [Item]) -> Bool {
+  every item in items {
+    if item is :readout(readout) { readout.is_printable() }
+  }
+}
 
 // The bytes of a capture from `start` up to `end`.
 pub data Span { start: Int, end: Int }
@@ -13,18 +26,19 @@ pub data Span { start: Int, end: Int }
 // The item has all of the message's readings, under the name of its meter.
 spec fn shows(item: Item, message: Message) -> Bool {
   opaque
-  item is :readout(heading, table)
+  item is :readout(readout)
     and message.outcome is :accepted(readings)
     and message.meter is some(meter)
-    and heading.bytes.ends_with(" from ".bytes + meter.line)
-    and columns.is_table_of(table, readings)
+    and readout.heading.bytes.ends_with(" from ".bytes + meter.line)
+    and readout.meter == meter.line
+    and readout.readings == readings
 }
 
-// There's one table for each accepted message, in order, and no other.
-spec fn are_tables_of(items: [Item], decoded: [Message]) -> Bool {
-  tables = items.filter(item => item is :readout(_, _))
+// There's one readout for each accepted message, in order, and no other.
+spec fn are_readouts_of(items: [Item], decoded: [Message]) -> Bool {
+  readouts = items.filter(item => item is :readout(_))
   accepted = decoded.filter(message => message.outcome is :accepted(_))
-  tables.size == accepted.size and every i in 0..tables.size { shows(tables[i], accepted[i]) }
+  readouts.size == accepted.size and every i in 0..readouts.size { shows(readouts[i], accepted[i]) }
 }
 
 spec fn is_reported(items: [Item], at: Int) -> Bool {
@@ -70,7 +84,8 @@ spec fn is_clean(capture: [u8], decoded: [Message]) -> Bool {
 }
 
 pub fn describe(capture: [u8]) -> List<Item> {
-  claim are_tables_of(result, messages.decode(capture))
+  claim are_readouts_of(result, messages.decode(capture))
+  claim are_printable(result)
   claim are_refusals_reported(result, messages.decode(capture))
 
   // No byte goes unmentioned, and nor does a capture that has no readout.
@@ -82,7 +97,7 @@ pub fn describe(capture: [u8]) -> List<Item> {
 
   // There are no false alarms.
   claim if is_clean(capture, messages.decode(capture)) {
-    every item in result { item is :readout(_, _) }
+    every item in result { item is :readout(_) }
   }
 
   // No capture, however damaged, crashes or hangs the decoder.
@@ -90,23 +105,25 @@ pub fn describe(capture: [u8]) -> List<Item> {
   claim terminates
 
   var items = List<Item>(), described = 0
-  decoded = messages.decode(capture)
-  for index, message in decoded {
+  found = messages.decode(capture)
+  spec decoded = found
+  is_empty = found.is_empty()
+  for index, message in take found {
     // Each gap starts where the message before it ended.
     invariant described == if index == 0 { 0 } else { decoded[index - 1].end() }
-    invariant are_tables_of(items, decoded[..index])
+    invariant are_readouts_of(items, decoded[..index])
     invariant are_refusals_reported(items, decoded[..index])
     invariant every at in 0..described { is_accounted_for(capture, decoded, items, at) }
 
     proof clean_gap(capture, decoded, index, described, message.start())
     if describe_gap(capture, described, message.start()) is some(item) { items.push(item) }
-    items.push(describe_message(index + 1, message))
     described = message.end()
+    items.push(describe_message(index + 1, message))
   }
 
   proof clean_gap(capture, decoded, decoded.size, described, capture.size)
   if describe_gap(capture, described, capture.size) is some(item) { items.push(item) }
-  if decoded.is_empty() {
+  if is_empty {
     items.push(:problem(Span { start: 0, end: capture.size }, "no readout found"))
   }
 
@@ -115,7 +132,7 @@ pub fn describe(capture: [u8]) -> List<Item> {
 
 fn describe_gap(capture: [u8], start: Int, end: Int) -> Item? {
   require 0 <= start and end <= capture.size
-  claim result is not some(:readout(_, _))
+  claim result is not some(:readout(_))
   claim every at in start..end {
     strays.is_skippable(capture, at)
       or (result is some(:problem(about, _)) and about.start <= at < about.end)
@@ -132,7 +149,6 @@ fn describe_gap(capture: [u8], start: Int, end: Int) -> Item? {
   :problem(span, "at byte {span.start}: skipped {amount} outside any message")
 }
 
-// Such bytes are turned into text with no change.
 spec fn is_printable(message: Message) -> Bool {
   if message.outcome is :accepted(readings) {
     message.meter is some(meter)
@@ -141,7 +157,7 @@ spec fn is_printable(message: Message) -> Bool {
   }
 }
 
-fn describe_message(number: Int, message: Message) -> Item {
+fn describe_message(number: Int, take message: Message) -> Item {
   proved require is_printable(message)
   claim if message.outcome is :accepted(_) {
     shows(result, message)
@@ -149,17 +165,19 @@ fn describe_message(number: Int, message: Message) -> Item {
     reports_refusal(result, message)
   }
 
-  claim (result is :readout(_, _)) == (message.outcome is :accepted(_))
+  claim (result is :readout(_)) == (message.outcome is :accepted(_))
 
   var heading = "message {number} at byte {message.start()}"
   if message.meter is some(meter) { heading.add(" from {meter.line.utf8_lossy()}") }
 
-  match message.outcome {
-    :accepted(readings) => :readout(heading, columns.format_table(readings))
-    :refused(refusal) => :problem(
-      Span { start: message.start(), end: message.end() },
-      "{heading}: refused: {explain(refusal, message.block.start + 1)}",
-    )
+  span = Span { start: message.start(), end: message.end() }
+  match take message.outcome {
+    :accepted(readings) => {
+      meter = message.meter else panic("an accepted message has a meter")
+      :readout(Readout { number, heading, meter: meter.line, readings })
+    }
+    :refused(refusal) =>
+      :problem(span, "{heading}: refused: {explain(refusal, message.block.start + 1)}")
   }
 }
 
