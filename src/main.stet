@@ -1,18 +1,27 @@
-// readout [FILE...]
+// readout [--csv] [FILE...]
 //
-// Prints a table for each good readout in the captures, and reports the rest on standard error.
+// Prints the good readouts in the captures as tables or CSV, and reports the rest on standard
+// error.
 import cli
 import io
 import printf
 import system
-import ./layout { Piece }
+import ./layout { Layout, Piece, arrange }
 import ./report
+import ./sheet { Cell }
 
 // Decodes captured IEC 62056-21 meter readouts into tables of registers. Reads standard input if
 // there's no FILE, or if FILE is -.
-data Options { files: List<cli.FileOrDash> }
+data Options {
+  files: List<cli.FileOrDash>,
+  csv: Bool,  // print CSV, with a row for each value
+}
 
 Options is cli.Cli { files as "FILE" }
+
+fn Options.layout(self) -> Layout {
+  if @csv { :values } else { :tables }
+}
 
 const all_decoded: u8 = 0
 const capture_damaged: u8 = 1
@@ -30,8 +39,13 @@ spec fn has_problem(pieces: [Piece]) -> Bool {
 spec fn output_for(name: [u8], piece: Piece) -> [u8] {
   match piece {
     :table(heading, table) => name + ": ".bytes + heading.bytes + ['\n'] + table.bytes + ['\n']
+    :row(cells) => sheet.line_of([:text(name)] + cells)
     :problem(_) => []
   }
+}
+
+fn print_header(titles: [Text]) {
+  io.with_stdout(add => add(sheet.format_line(titles.map(title => Cell.text(title)))))
 }
 
 // Returns the exit code for these pieces, and fails only if output was lost.
@@ -53,6 +67,7 @@ fn print_pieces(name: Str, pieces: [Piece]) -> u8 {
     add => for piece in pieces {
       match piece {
         :table(heading, table) => add("{name}: {heading}\n{table}\n")
+        :row(cells) => add(sheet.format_line([Cell.text(name)] + cells))
         :problem(problem) => exit_code = complain(capture_damaged, "{name}: {problem}")
       }
     }
@@ -62,13 +77,13 @@ fn print_pieces(name: Str, pieces: [Piece]) -> u8 {
 }
 
 // Returns the exit code for this capture, and fails only if output was lost.
-fn print_capture(file: cli.File?) -> u8 {
+fn print_capture(file: cli.File?, layout: Layout) -> u8 {
   claim print_pieces.calls.size <= 1
   claim if succeeds {
     (result == 2 and (io.reader_or_stdin failed _ or io.Reader.read_all failed _))
       or any io.Reader.read_all(_) returned capture {
         any print_pieces(_, pieces) returned code {
-          pieces == layout.arrange(report.describe(capture)) and result == code
+          pieces == arrange(report.describe(capture), layout) and result == code
         }
       }
   }
@@ -78,38 +93,44 @@ fn print_capture(file: cli.File?) -> u8 {
   }
 
   name = printf.replace_control_chars(file?.text() else "standard input")
-  print_pieces(name, layout.arrange(report.describe(capture)))
+  print_pieces(name, arrange(report.describe(capture), layout))
 }
 
 // Goes on past a bad capture, and returns the gravest exit code.
-fn print_captures(files: [cli.FileOrDash]) -> u8 {
+fn print_captures(files: [cli.FileOrDash], layout: Layout) -> u8 {
   claim if succeeds { print_capture.calls.size == max(files.size, 1) }
   claim if succeeds {
-    print_capture never failed and every print_capture(_) returned code { code <= result }
+    print_capture never failed and every print_capture(_, _) returned code { code <= result }
   }
 
   claim if succeeds {
-    any print_capture(_) returned code { code == result }
+    any print_capture(_, _) returned code { code == result }
   }
 
-  if files.is_empty() { return print_capture(none) }
+  if layout.titles() is some(titles) { print_header(titles) }
+  if files.is_empty() { return print_capture(none, layout) }
 
   var exit_code = all_decoded
-  for file in files { exit_code = max(exit_code, print_capture(file.file())) }
+  for file in files {
+    exit_code = max(exit_code, print_capture(file.file(), layout))
+  }
+
   exit_code
 }
 
 fn main() -> u8 {
-  claim never uses Stdout except [print_pieces, cli.read, cli.report]
+  claim never uses Stdout except [print_header, print_pieces, cli.read, cli.report]
   claim cli.report called
     or print_captures failed _
-    or any print_captures(_) returned code { code == result }
+    or any print_captures(_, _) returned code { code == result }
   claim if result == 0 { print_captures returned 0 or cli.report called }
   claim cli.report called == (cli.read failed _)
   claim if result == 0 {
-    print_capture never failed and every print_capture(_) returned code { code == 0 }
+    print_capture never failed and every print_capture(_, _) returned code { code == 0 }
   }
 
   options = cli.read<Options>("readout") catch e { return cli.report(e) }
-  print_captures(options.files) catch e { complain(output_lost, "the output is incomplete: {e}") }
+  print_captures(options.files, options.layout()) catch e {
+    complain(output_lost, "the output is incomplete: {e}")
+  }
 }

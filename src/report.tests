@@ -102,7 +102,7 @@ fn is_shown(sent: Sent, later: [Sent]) -> Bool {
 
 test "the tables hold just what the intact messages sent" (session: List<Sent>) {
   var shown = List<List<Text>>()
-  for piece in arrange(describe(session.flat_map(sent => sent.bytes()))) {
+  for piece in arrange(describe(session.flat_map(sent => sent.bytes())), :tables) {
     :table(heading, table) = piece else continue
     shown.push("{try heading.cut_text(" from ").1} {table}".words().map(word => "{word}"))
   }
@@ -128,7 +128,8 @@ table Scrap | bytes: [u8] {
 
 test "no noise before a good readout loses it" (scraps: List<Scrap>, noise: List<u8>) {
   before = scraps.flat_map(scrap => copy scrap.bytes) + noise
-  :table(heading, table) = try arrange(describe(before + good())).last() else panic("it was lost")
+  :table(heading, table) =
+    try arrange(describe(before + good()), :tables).last() else panic("it was lost")
   expect heading.ends_with("at byte {before.size} from /LGZ4ZMD")
   expect table == "ADDRESS  VALUE  UNIT\n2.8.0    007    kWh\n"
 }
@@ -173,7 +174,8 @@ test "every cell is printed whole, under its own heading" (registers: List<Cells
     )
   }
 
-  [:table(_, table)] = arrange(describe(readout("/ABC5", data))) else panic("expected one table")
+  [:table(_, table)] =
+    arrange(describe(readout("/ABC5", data)), :tables) else panic("expected one table")
   expect table == expected
 }
 
@@ -188,7 +190,8 @@ test "no byte can be lost from a block, or from the slash after it, without a pr
 
 test "one long value doesn't pad every other row to its width" {
   data = "C.1({"7".repeat(5000)})\r\n{"1.8.0(1*kWh)\r\n".repeat(1000)}!\r\n"
-  [:table(_, table)] = arrange(describe(readout("/ABC5", data))) else panic("expected one table")
+  [:table(_, table)] =
+    arrange(describe(readout("/ABC5", data)), :tables) else panic("expected one table")
   expect table.size < 2 * data.size
 }
 
@@ -198,6 +201,6 @@ type Shape { name: Length, address: Length, value: Length, unit: Length, short_r
 test "what's printed grows in step with the capture, whatever its shape" (shape: Shape) {
   long = "{"a".repeat(shape.address)}({"7".repeat(shape.value)}*{"V".repeat(shape.unit)})"
   capture = readout("/ABC5{"x".repeat(shape.name)}", long + "(*V)".repeat(shape.short_rows))
-  [:table(heading, table)] = arrange(describe(capture)) else panic("expected one table")
+  [:table(heading, table)] = arrange(describe(capture), :tables) else panic("expected one table")
   expect heading.size + table.size <= 100 * capture.size
 }
