@@ -39,3 +39,45 @@ pub fn list(readings: [Reading]) -> List<Part> {
 
   parts
 }
+
+// The readings from `start` up to the next one that has an address.
+pub spec fn register_from(readings: [Reading], start: Int) -> [Reading] {
+  if not 0 <= start < readings.size { return [] }
+  next = readings[start + 1..].find_where(reading => not reading.address.is_empty())
+  if next is some(gap) { readings[start..start + 1 + gap] } else { readings[start..] }
+}
+
+// The parts of the register that starts at `start`.
+pub fn register_at(readings: [Reading], start: Size) -> [Reading] {
+  require start < readings.size
+  claim result == register_from(readings, start)
+
+  var end = start + 1
+  while end < readings.size and readings[end].address.is_empty() { end += 1 }
+  readings[start..end]
+}
+
+pub spec fn are_alike(first: [Reading], second: [Reading]) -> Bool {
+  first.size == second.size and every at in 0..first.size {
+    first[at].address == second[at].address
+      and first[at].value == second[at].value
+      and (first[at].unit else []) == (second[at].unit else [])
+  }
+}
+
+// Whether two registers have the same address, values and units. An empty unit counts as none.
+pub fn is_repeat(register: [Reading], other: [Reading]) -> Bool {
+  claim result == are_alike(register, other)
+
+  if register.size != other.size { return false }
+
+  for at, reading in register {
+    if reading.address != other[at].address
+        or reading.value != other[at].value
+        or (reading.unit else []) != (other[at].unit else []) {
+      return false
+    }
+  }
+
+  true
+}
