@@ -1,14 +1,19 @@
 // Turns what a capture holds into the pieces that are printed for it.
 import ./columns
 import ./parts
+import ./picks { Gap, Name, Pick }
 import ./report { Item, Readout }
 import ./sheet { Cell }
 
-// A table for each readout, or CSV with a row for each value.
-pub type Layout = tables | values
+// A table for each readout, CSV with a row for each value, or CSV with a row for each readout.
+pub type Layout = tables | values | picked(List<Name>)
 
 // Each is printed after the name of its capture, which is a row's first cell.
-pub type Piece = table(heading: Str, table: Text) | row(List<Cell>) | problem(Str)
+pub type Piece =
+  | table(heading: Str, table: Text)
+  | row(List<Cell>)
+  | problem(Str)
+  | gap(heading: Str, gap: Gap, name: Str)
 
 // The titles of the CSV's columns, or none if the layout isn't CSV.
 pub fn Layout.titles(self) -> List<Text>? {
@@ -16,6 +21,7 @@ pub fn Layout.titles(self) -> List<Text>? {
   match self {
     :tables => none
     :values => common + ["address", "part", "value", "unit"]
+    :picked(names) => common + names.flat_map(name => [name.text, "{name.text} unit"])
   }
 }
 
@@ -40,6 +46,33 @@ spec fn are_value_rows(pieces: [Piece], readout: Readout) -> Bool {
   }
 }
 
+spec fn are_cells_of(value: Cell, unit: Cell, pick: Pick) -> Bool {
+  match pick {
+    :found(sent_value, sent_unit) => value == :text(sent_value) and unit == :text(sent_unit)
+    :gap(_) => value == :text([]) and unit == :text([])
+  }
+}
+
+spec fn gaps_of(readout: Readout, names: [Name]) -> [Piece] {
+  names.flat_map(name => if picks.find(readout.readings, name) is :gap(gap) {
+    [Piece.gap(readout.heading, gap, name.text)]
+  } else {
+    []
+  })
+}
+
+// There's one row, with two cells for each name, and then a report of each name that has no value.
+spec fn is_picked_row(pieces: [Piece], readout: Readout, names: [Name]) -> Bool {
+  pieces is [:row(cells), ..]
+    and cells.size == 2 + 2 * names.size
+    and cells[0] == :number(readout.number)
+    and cells[1] == :text(readout.meter)
+    and (every i, name in names {
+      are_cells_of(cells[2 + 2 * i], cells[3 + 2 * i], picks.find(readout.readings, name))
+    })
+    and pieces[1..] == gaps_of(readout, names)
+}
+
 // The pieces show all of the item, and nothing else.
 spec fn shows(pieces: [Piece], item: Item, layout: Layout) -> Bool {
   match item {
@@ -48,6 +81,7 @@ spec fn shows(pieces: [Piece], item: Item, layout: Layout) -> Bool {
         and heading == readout.heading
         and columns.is_table_of(table, readout.readings)
       :values => are_value_rows(pieces, readout)
+      :picked(names) => is_picked_row(pieces, readout, names)
     }
     :problem(_, words) => pieces is [:problem(problem)] and problem == words
   }
@@ -70,6 +104,7 @@ fn arrange_item(item: Item, layout: Layout) -> List<Piece> {
     :readout(readout) => match layout {
       :tables => [:table(readout.heading, columns.format_table(readout.readings))]
       :values => value_rows(readout)
+      :picked(names) => picked_row(readout, names)
     }
     :problem(_, words) => [:problem(words)]
   }
@@ -86,4 +121,21 @@ fn value_rows(readout: Readout) -> List<Piece> {
     :text(part.value),
     :text(part.unit),
   ]))
+}
+
+fn picked_row(readout: Readout, names: [Name]) -> List<Piece> {
+  claim is_picked_row(result, readout, names)
+
+  var cells: List<Cell> = [:number(readout.number), :text(readout.meter)], gaps = List<Piece>()
+  for name in names {
+    match picks.find(readout.readings, name) {
+      :found(value, unit) => cells.extend([:text(value), :text(unit)])
+      :gap(gap) => {
+        cells.extend([:text([]), :text([])])
+        gaps.push(:gap(readout.heading, gap, name.text))
+      }
+    }
+  }
+
+  [Piece.row(cells)] + gaps
 }

@@ -1,4 +1,4 @@
-// readout [--csv] [FILE...]
+// readout [--csv] [--pick NAMES] [FILE...]
 //
 // Prints the good readouts in the captures as tables or CSV, and reports the rest on standard
 // error.
@@ -7,6 +7,7 @@ import io
 import printf
 import system
 import ./layout { Layout, Piece, arrange }
+import ./picks
 import ./report
 import ./sheet { Cell }
 
@@ -14,17 +15,28 @@ import ./sheet { Cell }
 // there's no FILE, or if FILE is -.
 data Options {
   files: List<cli.FileOrDash>,
-  csv: Bool,  // print CSV, with a row for each value
+  csv: Bool,    // print CSV, with a row for each value
+  pick: Text?,  // print CSV, with a row for each readout: --pick 1.8.0,1.6.0/2
 }
 
-Options is cli.Cli { files as "FILE" }
+Options is cli.Cli { files as "FILE", pick as "--pick NAMES" }
 
-fn Options.layout(self) -> Layout {
-  if @csv { :values } else { :tables }
+fn read_command_line() -> (List<cli.FileOrDash>, Layout) {
+  options = cli.read<Options>("readout", reject_repeats: true)
+  if options.pick is some(text) {
+    names = picks.parse_names(text) catch bad {
+      fail cli.invalid("readout", "--pick: {bad.message}")
+    }
+
+    return (options.files, :picked(names))
+  }
+
+  (options.files, if options.csv { :values } else { :tables })
 }
 
 const all_decoded: u8 = 0
 const capture_damaged: u8 = 1
+const value_not_found: u8 = 1
 const capture_unreadable: u8 = 2
 const output_lost: u8 = 3
 
@@ -33,14 +45,14 @@ fn complain(exit_code: u8, message: Str) -> u8 {
 }
 
 spec fn has_problem(pieces: [Piece]) -> Bool {
-  any piece in pieces { piece is :problem(_) }
+  any piece in pieces { piece is :problem(_) | :gap(_, _, _) }
 }
 
 spec fn output_for(name: [u8], piece: Piece) -> [u8] {
   match piece {
     :table(heading, table) => name + ": ".bytes + heading.bytes + ['\n'] + table.bytes + ['\n']
     :row(cells) => sheet.line_of([:text(name)] + cells)
-    :problem(_) => []
+    :problem(_) | :gap(_, _, _) => []
   }
 }
 
@@ -59,7 +71,7 @@ fn print_pieces(name: Str, pieces: [Piece]) -> u8 {
   }
 
   claim if succeeds {
-    io.report.calls.size == pieces.count(piece => piece is :problem(_))
+    io.report.calls.size == pieces.count(piece => piece is :problem(_) | :gap(_, _, _))
   }
 
   var exit_code = all_decoded
@@ -69,6 +81,8 @@ fn print_pieces(name: Str, pieces: [Piece]) -> u8 {
         :table(heading, table) => add("{name}: {heading}\n{table}\n")
         :row(cells) => add(sheet.format_line([Cell.text(name)] + cells))
         :problem(problem) => exit_code = complain(capture_damaged, "{name}: {problem}")
+        :gap(heading, gap, picked) =>
+          exit_code = complain(value_not_found, "{name}: {heading}: {gap.name}: {picked}")
       }
     }
   )
@@ -124,13 +138,11 @@ fn main() -> u8 {
     or print_captures failed _
     or any print_captures(_, _) returned code { code == result }
   claim if result == 0 { print_captures returned 0 or cli.report called }
-  claim cli.report called == (cli.read failed _)
+  claim cli.report called == (read_command_line failed _)
   claim if result == 0 {
     print_capture never failed and every print_capture(_, _) returned code { code == 0 }
   }
 
-  options = cli.read<Options>("readout") catch e { return cli.report(e) }
-  print_captures(options.files, options.layout()) catch e {
-    complain(output_lost, "the output is incomplete: {e}")
-  }
+  (files, layout) = read_command_line() catch e { return cli.report(e) }
+  print_captures(files, layout) catch e { complain(output_lost, "the output is incomplete: {e}") }
 }
