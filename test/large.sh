@@ -10,20 +10,29 @@ repeat() {
   cat piece
 }
 
-# Decodes the file `in`, and checks the exit code and the numbers of readings and of problems.
+# Decodes the file `in`, and checks the exit code and the numbers of readings and of problems. A
+# third argument is an option for the program.
 expect_result() {
   code=0
-  timeout 60 "$PROGRAM" in > out 2> err || code=$?
+  timeout 60 "$PROGRAM" ${3:+"$3"} in > out 2> err || code=$?
   result="$code $(grep -c kWh out || true) $(grep -c '' err || true)"
   [ "$result" = "$2" ] || { echo "$1: expected '$2', but got '$result'"; exit 1; }
 }
 
 repeat '/LGZ4\r\n\0021.8.0(007.50*kWh)\r\n!\r\n\003\170' 18 > in
 expect_result "many readouts" "0 262144 0"
+expect_result "many readouts as CSV" "0 262144 0" --csv
+expect_result "many readouts that lack a name" "1 262144 262144" --pick=1.8.0,2.8.0
 
 # An even number of equal lines leaves the check character as that of the end line alone.
 { printf '/LGZ4\r\n\002'; repeat '1.8.0(007.50*kWh)\r\n' 18; printf '!\r\n\003%%'; } > in
 expect_result "one long readout" "0 262144 0"
+expect_result "one long readout as CSV" "0 262144 0" --csv
+expect_result "many repeats of one register" "0 1 0" --pick=1.8.0
+
+{ printf '/LGZ4\r\n\002'; for _ in 1 2; do printf a; repeat '(1*kWh)' 18; done; printf '!\r\n\003%%'; } > in
+expect_result "long registers as CSV" "0 524288 0" --csv
+expect_result "the last part of a long register that's repeated" "0 1 0" --pick=a/262144
 
 repeat '\002' 17 > in
 expect_result "nothing but STX" "1 0 131072"

@@ -33,6 +33,15 @@ END
 expect_exit 0 "$PROGRAM" in
 diff expected out
 
+cat > expected <<'END'
+capture,message,meter,1.8.0,1.8.0 unit
+in,1,/ISK5,,
+in,2,/LGZ4,007.50,kWh
+END
+expect_exit 1 "$PROGRAM" --pick 1.8.0 in
+diff expected out
+expect_text err 'in: message 1 at byte 0 from /ISK5: missing: 1.8.0'
+
 tr 7 8 < in > damaged
 expect_exit 1 "$PROGRAM" < damaged
 expect_text err 'message 2 at byte 22 from /LGZ4: refused: the check character is'
@@ -40,6 +49,10 @@ if grep -qF kWh out; then echo "a damaged message gave a reading"; exit 1; fi
 
 if [ -w /dev/full ]; then
   expect_exit 3 sh -c '"$PROGRAM" in > /dev/full'
+  expect_text err 'the output is incomplete'
+
+  # There's only the header to lose.
+  expect_exit 3 sh -c '"$PROGRAM" --csv missing > /dev/full'
   expect_text err 'the output is incomplete'
 fi
 
