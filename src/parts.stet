@@ -27,6 +27,8 @@ pub fn list(readings: [Reading]) -> List<Part> {
 
   var parts = List<Part>(), start = 0
   for at, reading in readings {
+    invariant start == if at == 0 { 0 } else { register_start(readings, at - 1) }
+
     if not reading.address.is_empty() { start = at }
     address = readings[start].address
     parts.push(Part {
