@@ -17,6 +17,9 @@ pub type Piece =
 
 // The titles of the CSV's columns, or none if the layout isn't CSV.
 pub fn Layout.titles(self) -> List<Text>? {
+  claim (result is none) == (self is :tables)
+  claim if result is some(titles) { sheet.is_writable(titles.map(title => Cell.text(title))) }
+
   common: List<Text> = ["capture", "message", "meter"]
   match self {
     :tables => none
@@ -87,9 +90,29 @@ spec fn shows(pieces: [Piece], item: Item, layout: Layout) -> Bool {
   }
 }
 
+pub spec fn has_problem(pieces: [Piece]) -> Bool {
+  any piece in pieces { piece is :problem(_) | :gap(_, _, _) }
+}
+
+// It's a problem, or a readout that has no one value for a name that's picked.
+spec fn needs_report(item: Item, layout: Layout) -> Bool {
+  item is :problem(_, _)
+    or (item is :readout(readout)
+      and layout is :picked(names)
+      and any name in names { picks.find(readout.readings, name) is :gap(_) })
+}
+
+pub spec fn are_writable(pieces: [Piece]) -> Bool {
+  every piece in pieces {
+    if piece is :row(cells) { sheet.is_writable(cells) }
+  }
+}
+
 pub fn arrange(items: [Item], layout: Layout) -> List<Piece> {
   proved require report.are_printable(items)
   claim result == items.flat_map(item => arrange_item(item, layout))
+  claim has_problem(result) == any item in items { needs_report(item, layout) }
+  claim are_writable(result)
   claim never panics
   claim terminates
 
@@ -99,6 +122,8 @@ pub fn arrange(items: [Item], layout: Layout) -> List<Piece> {
 fn arrange_item(item: Item, layout: Layout) -> List<Piece> {
   proved require if item is :readout(readout) { readout.is_printable() }
   claim shows(result, item, layout)
+  claim has_problem(result) == needs_report(item, layout)
+  claim are_writable(result)
 
   match item {
     :readout(readout) => match layout {

@@ -6,7 +6,7 @@ import cli
 import io
 import printf
 import system
-import ./layout { Layout, Piece, arrange }
+import ./layout { Layout, Piece, are_writable, arrange, has_problem }
 import ./picks
 import ./report
 import ./sheet { Cell }
@@ -44,10 +44,6 @@ fn complain(exit_code: u8, message: Str) -> u8 {
   io.report(exit_code, "readout: {system.unquoted_line(message)}")
 }
 
-spec fn has_problem(pieces: [Piece]) -> Bool {
-  any piece in pieces { piece is :problem(_) | :gap(_, _, _) }
-}
-
 spec fn output_for(name: [u8], piece: Piece) -> [u8] {
   match piece {
     :table(heading, table) => name + ": ".bytes + heading.bytes + ['\n'] + table.bytes + ['\n']
@@ -57,11 +53,17 @@ spec fn output_for(name: [u8], piece: Piece) -> [u8] {
 }
 
 fn print_header(titles: [Text]) {
+  proved require sheet.is_writable(titles.map(title => Cell.text(title)))
+  claim if succeeds {
+    io.printed() == sheet.line_of(titles.map(title => Cell.text(title)))
+  }
+
   io.with_stdout(add => add(sheet.format_line(titles.map(title => Cell.text(title)))))
 }
 
 // Returns the exit code for these pieces, and fails only if output was lost.
 fn print_pieces(name: Str, pieces: [Piece]) -> u8 {
+  proved require sheet.is_one_line(name.bytes) and are_writable(pieces)
   claim if succeeds {
     result == if has_problem(pieces) { 1 } else { 0 }
   }
@@ -112,6 +114,12 @@ fn print_capture(file: cli.File?, layout: Layout) -> u8 {
 
 // Goes on past a bad capture, and returns the gravest exit code.
 fn print_captures(files: [cli.FileOrDash], layout: Layout) -> u8 {
+  // CSV has one header, ahead of every row, and tables have none.
+  claim print_header.calls.size == if layout is :tables { 0 } else { 1 }
+  claim before print_capture(_, used) {
+    used == layout and (layout is :tables or print_header returned _)
+  }
+
   claim if succeeds { print_capture.calls.size == max(files.size, 1) }
   claim if succeeds {
     print_capture never failed and every print_capture(_, _) returned code { code <= result }

@@ -3,7 +3,9 @@ import ./parts { register_from }
 import ./registers { Reading }
 
 // `text` is the name as it was typed.
-pub data Name { text: Text, address: Text, part: Size } where not address.is_empty() and part >= 1
+pub type Name { pub readonly text: Text, address: Text, part: Size }
+  where not address.is_empty() and part >= 1
+  claim registers.is_printable(@text.bytes)
 
 pub table BadName | message: LogLine {
   no_address      | "a name has no address"

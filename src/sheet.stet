@@ -40,6 +40,7 @@ spec fn joined(cells: [Cell]) -> [u8] {
 pub spec fn line_of(cells: [Cell]) -> [u8] { joined(cells) + ['\n'] }
 
 pub fn format_line(cells: [Cell]) -> List<u8> {
+  proved require is_writable(cells)
   claim result == line_of(cells)
 
   var line = List<u8>()
