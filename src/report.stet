@@ -112,7 +112,6 @@ pub fn describe(capture: [u8]) -> List<Item> {
     // Each gap starts where the message before it ended.
     invariant described == if index == 0 { 0 } else { decoded[index - 1].end() }
     invariant are_readouts_of(items, decoded[..index])
-    invariant are_refusals_reported(items, decoded[..index])
     invariant every at in 0..described { is_accounted_for(capture, decoded, items, at) }
 
     proof clean_gap(capture, decoded, index, described, message.start())

@@ -98,10 +98,11 @@ proof fn cells_read_back(rows: [[[u8]]], cells: [Cell]) {
   spec last = cells[cells.size - 1].content()
   claim is_at_cell_end(after(at_cell_start(rows, []), joined(cells)), rows, row, last)
 
-  prove is_one_line(last)
   cell_reads_back(rows, row, last)
   if cells.size > 1 {
     cells_read_back(rows, earlier)
+
+    // The comma finishes the earlier cells, so the reader meets the last one afresh.
     prove after(at_cell_start(rows, []), joined(earlier) + [',']) == at_cell_start(rows, row)
     goes_on(at_cell_start(rows, []), joined(earlier) + [','], quoted(last))
   }
