@@ -146,7 +146,8 @@ fn main() -> u8 {
     or print_captures failed _
     or any print_captures(_, _) returned code { code == result }
   claim if result == 0 { print_captures returned 0 or cli.report called }
-  claim cli.report called == (read_command_line failed _)
+  claim cli.report called == (cli.read failed _ or picks.parse_names failed _)
+  claim if cli.report called { print_captures never called }
   claim if result == 0 {
     print_capture never failed and every print_capture(_, _) returned code { code == 0 }
   }
