@@ -1,6 +1,6 @@
 # readout
 
-Decodes captured IEC 62056-21 data readouts into tables of registers, after verifying each
+Decodes captured IEC 62056-21 data readouts into tables of registers or CSV, after verifying each
 message's check character. It doesn't cover programming mode, speed negotiation or the binary mode.
 
 Build it with `stet release -o out/readout`. Then run `out/readout FILE...`, where each FILE holds
@@ -15,14 +15,43 @@ the raw 7-bit bytes of any number of readouts. With no FILE, or with `-`, it rea
 
 A blank cell means that the meter sent nothing there, so a register's later values have no address.
 Refused messages and stray bytes are reported on standard error, with offsets that count from 0, and
-decoding goes on. Each capture is read to its end, into memory, before anything is printed.
+decoding goes on. Each capture is read to its end, into memory, before any of it is printed.
 
 | Exit code | Meaning |
 |-|-|
 | 0 | Everything was decoded. |
-| 1 | A message was refused, there were stray bytes, or a capture had no readout. |
+| 1 | A message was refused, there were stray bytes, a capture had no readout, or a picked name was missing or ambiguous. |
 | 2 | A file couldn't be read, or the command line was wrong. |
 | 3 | The output couldn't be written. |
+
+## For a spreadsheet
+Two options print CSV in place of the tables, with one header for the whole run. A refused message
+gives no row. **Import the columns as text,** since a spreadsheet may drop a value's zeros or take
+it for a formula. Nothing is added to a cell to prevent that.
+
+`--csv` prints a row for each value. A register is a value with an address and the values without
+one that follow it. These are its parts, numbered from 1. With the readout above in a.cap:
+
+    $ out/readout --csv a.cap
+    capture,message,meter,address,part,value,unit
+    a.cap,1,/LGZ4ZMD,1.8.0,1,0012.50,kWh
+    a.cap,1,/LGZ4ZMD,1.6.0,1,02.5,kW
+    a.cap,1,/LGZ4ZMD,1.6.0,2,2701061215,
+
+`--pick NAMES` prints a row for each readout instead, with a value and a unit for each name.
+
+    $ out/readout --pick 1.8.0,1.6.0/2 a.cap
+    capture,message,meter,1.8.0,1.8.0 unit,1.6.0/2,1.6.0/2 unit
+    a.cap,1,/LGZ4ZMD,0012.50,kWh,2701061215,
+
+- Commas separate the names. A name is `ADDRESS` for part 1, or `ADDRESS/N` for part N. Quote them
+  for the shell if one has `*` or `&`, and write `--pick=NAMES` if the first starts with a dash.
+- A register matches as it was sent, or without all up to and including its first colon, or without
+  a final `*255`, or without both. So `1.8.0` finds `1-1:1.8.0` and `1-0:1.8.0*255`, but not
+  `1.8.0*01`, which is an earlier month's.
+- A name is `missing` if no register matches, or the only one has no such part. It's `ambiguous` if
+  several match, unless they're repeats with the same address, values and units. Either way its
+  cells are empty, a line on standard error says so, and the exit code is at least 1.
 
 ## What's proved
 For every capture, with the forms of lines, readings and requests that NOTES.md gives:
@@ -41,25 +70,34 @@ For every capture, with the forms of lines, readings and requests that NOTES.md 
   unit are exactly the bytes in those parentheses, split at the first asterisk. With no asterisk,
   there's no unit. The address is all that precedes them since the last reading, less leading
   separators.
-- There's one table for each accepted message, in order, and no other. Its heading ends with the
-  whole identification line that precedes the block, and each reading has a line of its exact
-  bytes, with spaces between the address, the value and the unit.
+- With neither option, there's one table for each accepted message, in order, and no other. Its
+  heading ends with the whole identification line that precedes the block, and each reading has a
+  line of its exact bytes, with spaces between the address, the value and the unit.
+- With `--csv`, there's one row for each of those readings, in order, and no other. It has the
+  meter's line, the register's address, the part's number, and the reading's own value and unit.
+- With `--pick`, there's one row for each accepted message, in order, and no other. A name's cells
+  hold the value and the unit of that part of the one register that it matches in that message. If
+  there's no one such value, and only then, they're empty and the name is a problem.
+- CSV has one header, ahead of its rows. A cell is quoted only for a comma or a double quote, and a
+  strict CSV reader gets back exactly the cells of each line.
 - Every byte is in an accepted message, is filler or part of a request, or is covered by a reported
   problem. No byte is in two messages, unless the first was cut off before ETX.
 - Each refused message is a problem, and so is a capture with no readout. A capture of accepted
-  messages, filler and requests has none.
-- Unless output is lost, a capture's tables are all that's printed for it on standard output, and
-  each problem is reported once on standard error. Its exit code is 1 if it has a problem, 2 if it
-  can't be read, and otherwise 0. The command exits with the highest of its captures' codes.
+  messages, filler and requests has none, apart from picked names that have no value.
+- Unless output is lost, a capture's tables or rows are all that's printed for it on standard
+  output, and each problem is reported once on standard error. Its exit code is 1 if it has a
+  problem, 2 if it can't be read, and otherwise 0. The command exits with the highest of its
+  captures' codes.
 - Decoding a capture and wording the results never crashes or loops forever, given enough memory.
 
 ## What's only tested
-- That the columns line up.
+- That a table's columns line up, and that the CSV's header has the right title over each column.
 - The words of each problem, the reason given for a failed check or a malformed block, and the
-  numbers and offsets that are printed.
-- Reading the command line, opening the files that it names, and the exit codes for a wrong option
-  and for lost output.
-- That the time taken and the output grow in step with the size of the capture.
+  captures' names, messages' numbers and offsets that are printed.
+- Reading the command line, including the names after `--pick`, opening the files that it names, and
+  the exit codes for a wrong option and for lost output.
+- That the time taken and the output grow in step with the size of the capture. CSV repeats the
+  meter's line and the address in every row, so it also grows with their lengths.
 
 ## What can't be caught
 An exclusive-or misses some damage, such as two digits that are swapped, and it doesn't cover the
