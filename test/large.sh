@@ -30,7 +30,8 @@ expect_result "one long readout" "0 262144 0"
 expect_result "one long readout as CSV" "0 262144 0" --csv
 expect_result "many repeats of one register" "0 1 0" --pick=1.8.0
 
-{ printf '/LGZ4\r\n\002'; for _ in 1 2; do printf a; repeat '(1*kWh)' 18; done; printf '!\r\n\003%%'; } > in
+{ printf a; repeat '(1*kWh)' 18; } > register
+{ printf '/LGZ4\r\n\002'; cat register register; printf '!\r\n\003%%'; } > in
 expect_result "long registers as CSV" "0 524288 0" --csv
 expect_result "the last part of a long register that's repeated" "0 1 0" --pick=a/262144
 
