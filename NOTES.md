@@ -1,7 +1,10 @@
 # Notes
 
 ## Open questions about the spec
-None.
+- Should a repeat be refused if the refused block before it holds another meter's identification
+  line? That's how it looks when one meter is cut off and the next one's STX is lost. The ticket
+  would show the second meter's readings under the first one's name, against rule 5. So for now
+  that block is refused, and its NAK is stray, as before.
 
 ## Rules that must always hold
 1. I never see a reading from a message whose check character is wrong or missing.
@@ -16,6 +19,8 @@ None.
 8. `--csv` has every value that the tables have, once and in order, and nothing from a refused
    message.
 9. A CSV reader gets back exactly the meter's characters, each in its right column.
+10. A repeat gives readings only if its own check character is right, and they're its own readings.
+11. Showing repeats changes neither the output nor the exit code of a capture that has none.
 
 ## Other rules that a user would notice
 - An identification line is a slash, three letters and any printable text, up to a line end. If a
@@ -24,7 +29,7 @@ None.
   capital, and a digit, a capital or a space follows the three letters. Spaces at its end are
   dropped first.
 - A block with no identification line is refused even if its check character is right, since nothing
-  says which meter sent it. That includes a block that a meter repeats after NAK, without its line.
+  says which meter sent it. The one exception is a repeat, below.
 - One unreadable line costs the whole readout. An exclusive-or misses some damage, such as an added
   NUL, so a block that doesn't parse isn't trusted in part.
 - A block with no closing `!` is accepted unless what follows reads as the rest of it, up to a
@@ -36,8 +41,9 @@ None.
   right. Any other byte after ETX is taken as the check character.
 - Between that line and STX there may be one acknowledgement (ACK and three letters or digits) and
   filler (NUL, CR, LF and spaces). Anything else there leaves the block with no identification.
-- Requests (`/?!` and `/?ADDRESS!`) and filler between messages are skipped silently. Any other
-  bytes there are reported as stray, including programming mode's commands and sign-off.
+- Requests (`/?!` and `/?ADDRESS!`), filler and the NAK before a repeat are skipped silently. Any
+  other bytes between messages are reported as stray, including programming mode's commands and
+  sign-off.
 - An STX inside a block cuts that block off, and starts the next message.
 - Readings may be separated by CR, LF, spaces or nothing. Nothing except those separators may
   follow the closing `!`.
@@ -49,6 +55,16 @@ None.
 - Registers are shown in the order sent, and one that's sent twice is shown twice.
 - Messages are numbered from 1 in each capture, counting the refused ones.
 - When several exit codes apply, the highest is used. A closed output pipe ends the run with 141.
+
+### Repeats
+- A repeat is a block that follows a message and one NAK, with nothing else between them but filler.
+  That message must be in the same capture, have an identification line and reach its ETX. It may be
+  accepted or refused, and may be a repeat itself.
+- A repeat takes that line. It's a message of its own, with the next number, at the byte of its STX.
+  It's checked like any other, and needn't equal the earlier block, which keeps its own outcome.
+- A NAK right after ETX is the check character, right or wrong, so a repeat needs another after it.
+- A block isn't a repeat if the message before it was refused, and a line inside that message's
+  block reads as a different identification line.
 
 ### CSV
 - The run has one header, even if no row follows, and each line ends with LF. A cell is quoted only
@@ -80,5 +96,10 @@ None.
 - A slash and three letters in a name or an address, where the standard bans them, can start a line.
   So `/ABC5Meter/Rev1` is shown as `/Rev1`, after stray bytes. If a byte after the line `x/ABC(1)`
   is damaged into STX, and the check happens to match, the rest of the block is shown as from
-  `/ABC(1)`. Both exit with 1.
+  `/ABC(1)`. So is a repeat of it, whether or not that check matched. All of these exit with 1.
+- A repeat is refused if the damage that caused it added an STX or ETX to the earlier block, or took
+  one away, or took its check character. What precedes the NAK is then usually no whole message with
+  a line. It's also refused if damage to a parenthesis made a unit such as `/KVARH` pass for a meter.
+- If a capture loses everything from inside one meter's block to beyond the next meter's line, the
+  two look like one damaged message. A repeat of the second is then shown under the first one's name.
 - A name can't hold a comma, and its ADDRESS can't hold a slash. `--csv` shows such registers.
