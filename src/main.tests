@@ -1,6 +1,6 @@
 // These tests run the real main on a simulated machine.
 import server/scenarios { CommandResult, run_command, start_command, write_file }
-import ./samples { data_block, readout }
+import ./samples { data_block, readout, repeat_of }
 
 fn with_tool(scene: fn()) { scenarios.run(main, autostart: false, scene) }
 
@@ -319,5 +319,156 @@ test "a wrong --pick gives no output" with scenarios {
     expect_wrong("--pick é", "isn't printable ASCII")
     expect_wrong("--pick F.F --pick=F.F", "--pick was given twice")
     expect_wrong("--pick", "needs a value")
+  })
+}
+
+const lgz_data = "0.0.0(00471100)\r\n1.8.0(0012.50*kWh)\r\n!\r\n"
+const isk_data = "0.0.0(0815)\r\n1.8.0(007.0*kWh)\r\n!\r\n"
+
+// It's 53 bytes long.
+fn lgz() -> List<u8> { readout("/LGZ4ZMD", lgz_data) }
+fn isk() -> List<u8> { readout("/ISK5MT174", isk_data) }
+
+fn lgz_table(name: Str, number: Int, offset: Int, energy: Str = "0012.50") -> Text {
+  lines([
+    "{name}: message {number} at byte {offset} from /LGZ4ZMD",
+    "ADDRESS  VALUE     UNIT",
+    "0.0.0    00471100",
+    "1.8.0    {energy}   kWh",
+    "",
+  ])
+}
+
+fn problems(name: Str, texts: [Str]) -> Text {
+  texts.map(text => "readout: {name}: {text}\n").join("")
+}
+
+const lgz_mismatch = "from /LGZ4ZMD: refused: the check character is 0x79, but the data gives"
+
+test "a repeat is shown, and the damaged message before it is still reported" with scenarios {
+  with_tool(() => {
+    expect run_command("", input: lgz().replace("12.", "13.") + repeat_of(lgz_data))
+      == CommandResult {
+        exit_code: 1,
+        stdout: lgz_table("standard input", 2, 54),
+        stderr: problems("standard input", ["message 1 at byte 0 {lgz_mismatch} 0x78"]),
+      }
+  })
+}
+
+test "a good message and its repeat are both shown, each with its own readings" with scenarios {
+  capture = concat([lgz(), "\r\n\u{15}\0 ", data_block(lgz_data.replace("12.50", "12.51"))])
+  stdout = lgz_table("standard input", 1, 0) + lgz_table("standard input", 2, 58, "0012.51")
+  with_tool(() => {
+    expect run_command("", input: capture) == CommandResult { stdout }
+  })
+}
+
+test "a damaged repeat is refused under its meter's name" with scenarios {
+  with_tool(() => {
+    expect run_command("", input: lgz() + repeat_of(lgz_data).replace("12.", "13."))
+      == CommandResult {
+        exit_code: 1,
+        stdout: lgz_table("standard input", 1, 0),
+        stderr: problems("standard input", ["message 2 at byte 54 {lgz_mismatch} 0x78"]),
+      }
+  })
+}
+
+test "--csv has the rows of a repeat of a repeat" with scenarios {
+  capture = concat([
+    "/?!\r\n/LGZ4ZMD\r\n\u{6}040\r\n",
+    data_block(lgz_data).replace("12.", "13."),
+    repeat_of(lgz_data).replace("47", "43"),
+    repeat_of(lgz_data),
+    "/?!\r\n/ISK5MT174\r\n\u{6}050\r\n",
+    data_block(isk_data),
+  ])
+  with_tool(() => {
+    expect run_command("--csv", input: capture) == CommandResult {
+      exit_code: 1,
+      stdout: lines([
+        values_header,
+        "standard input,3,/LGZ4ZMD,0.0.0,1,00471100,",
+        "standard input,3,/LGZ4ZMD,1.8.0,1,0012.50,kWh",
+        "standard input,4,/ISK5MT174,0.0.0,1,0815,",
+        "standard input,4,/ISK5MT174,1.8.0,1,007.0,kWh",
+      ]),
+      stderr: problems("standard input", [
+        "message 1 at byte 5 {lgz_mismatch} 0x78",
+        "message 2 at byte 65 {lgz_mismatch} 0x7d",
+      ]),
+    }
+  })
+}
+
+test "--pick has a repeat's row under the latest meter" with scenarios {
+  capture = lgz() + isk().replace("007", "006") + repeat_of(isk_data)
+  with_tool(() => {
+    expect run_command("--pick 0.0.0,1.8.0", input: capture) == CommandResult {
+      exit_code: 1,
+      stdout: lines([
+        "capture,message,meter,0.0.0,0.0.0 unit,1.8.0,1.8.0 unit",
+        "standard input,1,/LGZ4ZMD,00471100,,0012.50,kWh",
+        "standard input,3,/ISK5MT174,0815,,007.0,kWh",
+      ]),
+      stderr: "readout: standard input: message 2 at byte 53 from /ISK5MT174: refused: "
+        + "the check character is 0x77, but the data gives 0x76\n",
+    }
+  })
+}
+
+test "a capture's first block is no repeat, and nor is the one after it" with scenarios {
+  with_tool(() => {
+    write_file("a.cap", lgz())
+    write_file("b.cap", repeat_of(isk_data) + repeat_of(isk_data))
+    expect run_command("a.cap b.cap") == CommandResult {
+      exit_code: 1,
+      stdout: lgz_table("a.cap", 1, 0),
+      stderr: problems("b.cap", [
+        "at byte 0: skipped 1 byte outside any message",
+        "message 1 at byte 1: refused: no identification line",
+        "at byte 38: skipped 1 byte outside any message",
+        "message 2 at byte 39: refused: no identification line",
+      ]),
+    }
+  })
+}
+
+test "a NAK before a readout that has its own line is stray" with scenarios {
+  with_tool(() => {
+    expect run_command("", input: concat([lgz(), "\u{15}", isk()])) == CommandResult {
+      exit_code: 1,
+      stdout: lgz_table("standard input", 1, 0) + lines([
+        "standard input: message 2 at byte 54 from /ISK5MT174",
+        "ADDRESS  VALUE  UNIT",
+        "0.0.0    0815",
+        "1.8.0    007.0  kWh",
+        "",
+      ]),
+      stderr: problems("standard input", ["at byte 53: skipped 1 byte outside any message"]),
+    }
+  })
+}
+
+test "a block after two NAKs, or after a message that was cut off, is no repeat" with scenarios {
+  capture = concat([
+    lgz().replace("12.", "13."),
+    "\u{15}",
+    repeat_of(lgz_data),
+    "/ISK5MT174\r\n\u{2}0.0.0(0815)\r\n1.8.0(",
+    repeat_of(isk_data),
+  ])
+  with_tool(() => {
+    expect run_command("", input: capture) == CommandResult {
+      exit_code: 1,
+      stderr: problems("standard input", [
+        "message 1 at byte 0 {lgz_mismatch} 0x78",
+        "at byte 53: skipped 2 bytes outside any message",
+        "message 2 at byte 55: refused: no identification line",
+        "message 3 at byte 98 from /ISK5MT174: refused: cut off before ETX",
+        "message 4 at byte 131: refused: no identification line",
+      ]),
+    }
   })
 }

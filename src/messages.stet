@@ -3,9 +3,11 @@ import ./framing { Block, etx, stx }
 import ./grammar { is_well_formed }
 import ./identification { Identification }
 import ./registers { Malformed, Reading }
+import ./repeats
 import ./strays
 
-pub data Message { block: Block, meter: Identification?, outcome: Outcome }
+// A repeat has no identification line of its own, so its `meter` is that of the message before it.
+pub data Message { block: Block, meter: Identification?, is_repeat: Bool, outcome: Outcome }
 pub type Outcome = accepted(List<Reading>) | refused(Refusal)
 
 pub type Refusal =
@@ -16,8 +18,10 @@ pub type Refusal =
 
 pub type CheckFailure = no_etx | no_check_character | mismatch(sent: u8, computed: u8)
 
-// The offset of the identification line, or of STX if there's no such line.
-pub fn Message.start(self) -> Size { @meter?.start else @block.start }
+// The offset of the message's own identification line, or of STX if it has none.
+pub fn Message.start(self) -> Size {
+  if @is_repeat { @block.start } else { @meter?.start else @block.start }
+}
 
 // The offset after the check character, or where the message was cut off.
 pub fn Message.end(self) -> Int {
@@ -57,30 +61,45 @@ spec fn is_continued(capture: [u8], block: Block) -> Bool {
     }
 }
 
-spec fn is_faithful(capture: [u8], message: Message) -> Bool {
-  block = message.block
-  match message.outcome {
+spec fn is_faithful(capture: [u8], block: Block, meter: Identification?, outcome: Outcome) -> Bool {
+  match outcome {
     :accepted(readings) => passes_check(capture, block)
-      and message.meter is not none
+      and meter is not none
       and is_well_formed(capture[block.start + 1..block.end])
       and registers.are_readings_of(capture[block.start + 1..block.end], readings)
       and not is_continued(capture, block)
     :refused(:unverified(_)) => not passes_check(capture, block)
-    :refused(:no_identification) => passes_check(capture, block) and message.meter is none
+    :refused(:no_identification) => passes_check(capture, block) and meter is none
     :refused(:malformed(_)) =>
       passes_check(capture, block) and not is_well_formed(capture[block.start + 1..block.end])
     :refused(:false_etx) => passes_check(capture, block) and is_continued(capture, block)
   }
 }
 
+// The earlier message has a line, an ETX and a byte after that. One NAK then leads to the block.
+spec fn is_repeat_of(capture: [u8], earlier: Message, block: Block) -> Bool {
+  earlier.meter is not none
+    and capture.get(earlier.block.end) == etx
+    and repeats.has_lone_nak(capture, earlier.block.end + 2, block.start)
+}
+
+// A repeat has the earlier message's line. Any other message has the line before its block, if any.
+spec fn is_attributed(capture: [u8], earlier: Message?, message: Message) -> Bool {
+  if earlier is some(repeated) and is_repeat_of(capture, repeated, message.block) {
+    message.is_repeat and message.meter == repeated.meter
+  } else {
+    not message.is_repeat
+      and identification.is_meter_of(capture[..message.block.start], message.meter)
+  }
+}
+
 pub fn decode(capture: [u8]) -> List<Message> {
   claim every message in result {
-    framing.is_block(capture, message.block) and is_faithful(capture, message)
+    framing.is_block(capture, message.block)
+      and is_faithful(capture, message.block, message.meter, message.outcome)
   }
 
-  claim every message in result {
-    identification.is_meter_of(capture[..message.block.start], message.meter)
-  }
+  claim every i, message in result { is_attributed(capture, result.get(i - 1), message) }
 
   // No message is lost, whatever came before it, and none is given twice.
   claim every at in 0..capture.size {
@@ -97,32 +116,42 @@ pub fn decode(capture: [u8]) -> List<Message> {
       or result[i - 1].end() <= result[i].start()
   }
 
-  framing.find_blocks(capture).map(block => decode_message(capture, block))
+  var decoded = List<Message>()
+  for block in framing.find_blocks(capture) {
+    repeated = if decoded.last() is some(earlier) {
+      repeated_meter(capture, earlier, block)
+    } else {
+      none
+    }
+
+    meter = repeated else identification.find(capture[..block.start])
+    outcome = decode_block(capture, block, meter)
+    decoded.push(Message { block, meter, is_repeat: repeated is not none, outcome })
+  }
+
+  decoded
 }
 
-fn decode_message(capture: [u8], block: Block) -> Message {
+// Returns the earlier message's line if the block is a repeat of it.
+fn repeated_meter(capture: [u8], earlier: Message, block: Block) -> Identification? {
+  claim result == if is_repeat_of(capture, earlier, block) { earlier.meter } else { none }
+
+  if capture.get(earlier.block.end) != etx { return none }
+  if repeats.asks_again(capture, earlier.block.end + 2, block.start) { earlier.meter } else { none }
+}
+
+fn decode_block(capture: [u8], block: Block, meter: Identification?) -> Outcome {
   require block.start < block.end <= capture.size
-  claim result.block == block and is_faithful(capture, result)
-  claim identification.is_meter_of(capture[..block.start], result.meter)
+  claim is_faithful(capture, block, meter, result)
 
-  meter = identification.find(capture[..block.start])
-  if check_failure(capture, block) is some(failure) {
-    return Message { block, meter, outcome: :refused(:unverified(failure)) }
-  }
-
-  if meter is none {
-    return Message { block, meter, outcome: :refused(:no_identification) }
-  }
+  if check_failure(capture, block) is some(failure) { return :refused(:unverified(failure)) }
+  if meter is none { return :refused(:no_identification) }
 
   readings = registers.parse(capture[block.start + 1..block.end]) catch malformed {
-    return Message { block, meter, outcome: :refused(:malformed(malformed)) }
+    return :refused(:malformed(malformed))
   }
 
-  if goes_on_after_etx(capture, block) {
-    return Message { block, meter, outcome: :refused(:false_etx) }
-  }
-
-  Message { block, meter, outcome: :accepted(readings) }
+  if goes_on_after_etx(capture, block) { :refused(:false_etx) } else { :accepted(readings) }
 }
 
 fn check_failure(capture: [u8], block: Block) -> CheckFailure? {

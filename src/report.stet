@@ -2,6 +2,7 @@
 import ./framing { etx }
 import ./messages { Message, Refusal }
 import ./registers { Reading }
+import ./repeats
 import ./strays
 
 pub type Item = readout(Readout) | problem(about: Span, words: Text)
@@ -45,18 +46,33 @@ spec fn is_reported(items: [Item], at: Int) -> Bool {
   any item in items { item is :problem(about, _) and about.start <= at < about.end }
 }
 
-// From the meter's slash to the check character. It leaves `start` and `end` to the code, so that a
-// slip in them can't hide a byte.
+// From the meter's slash, or a repeat's STX, to the check character. It leaves `start` and `end` to
+// the code, so that a slip in them can't hide a byte.
 spec fn is_in_accepted(decoded: [Message], at: Int) -> Bool {
   any message in decoded {
     message.outcome is :accepted(_)
       and message.meter is some(meter)
-      and meter.start <= at <= message.block.end + 1
+      and (if message.is_repeat { message.block.start } else { meter.start }) <= at
+      and at <= message.block.end + 1
   }
 }
 
+// The byte at `at` is a NAK, and only filler lies between it and a repeat's STX.
+spec fn is_nak_of_repeat(capture: [u8], decoded: [Message], at: Int) -> Bool {
+  capture.get(at) == 0x15 and any message in decoded {
+    message.is_repeat and repeats.has_lone_nak(capture, at, message.block.start)
+  }
+}
+
+// The byte at `at` needs no report.
+spec fn is_expected(capture: [u8], decoded: [Message], at: Int) -> Bool {
+  is_in_accepted(decoded, at)
+    or strays.is_skippable(capture, at)
+    or is_nak_of_repeat(capture, decoded, at)
+}
+
 spec fn is_accounted_for(capture: [u8], decoded: [Message], items: [Item], at: Int) -> Bool {
-  is_in_accepted(decoded, at) or strays.is_skippable(capture, at) or is_reported(items, at)
+  is_expected(capture, decoded, at) or is_reported(items, at)
 }
 
 spec fn reports_refusal(item: Item, message: Message) -> Bool {
@@ -74,13 +90,12 @@ spec fn are_refusals_reported(items: [Item], decoded: [Message]) -> Bool {
   }
 }
 
-// The capture has readouts, all of them accepted, and nothing else but filler and requests.
+// The capture has readouts, all of them accepted, and nothing else but filler, requests and the NAK
+// before each repeat.
 spec fn is_clean(capture: [u8], decoded: [Message]) -> Bool {
   not decoded.is_empty()
     and (every message in decoded { message.outcome is :accepted(_) })
-    and every at in 0..capture.size {
-      is_in_accepted(decoded, at) or strays.is_skippable(capture, at)
-    }
+    and every at in 0..capture.size { is_expected(capture, decoded, at) }
 }
 
 pub fn describe(capture: [u8]) -> List<Item> {
@@ -114,8 +129,12 @@ pub fn describe(capture: [u8]) -> List<Item> {
     invariant are_readouts_of(items, decoded[..index])
     invariant every at in 0..described { is_accounted_for(capture, decoded, items, at) }
 
-    proof clean_gap(capture, decoded, index, described, message.start())
-    if describe_gap(capture, described, message.start()) is some(item) { items.push(item) }
+    // The gap before a repeat has only filler and its NAK.
+    if not message.is_repeat {
+      proof clean_gap(capture, decoded, index, described, message.start())
+      if describe_gap(capture, described, message.start()) is some(item) { items.push(item) }
+    }
+
     described = message.end()
     items.push(describe_message(index + 1, message))
   }

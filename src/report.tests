@@ -1,5 +1,5 @@
 import ./layout { arrange }
-import ./samples { data_block, readout, readout_with_check }
+import ./samples { data_block, readout, readout_with_check, repeat_of }
 
 // Writes a T for each table, and a ! for each problem.
 fn outline(capture: [u8]) -> Text {
@@ -203,4 +203,39 @@ test "what's printed grows in step with the capture, whatever its shape" (shape:
   capture = readout("/ABC5{"x".repeat(shape.name)}", long + "(*V)".repeat(shape.short_rows))
   [:table(heading, table)] = arrange(describe(capture), :tables) else panic("expected one table")
   expect heading.size + table.size <= 100 * capture.size
+}
+
+// What the meter sends when it's asked for that readout again.
+fn block_with_check(check: u8) -> List<u8> { copy readout_with_check("", check)[2..] }
+
+test "no check character, right or wrong, loses a repeat or the message after it" {
+  check = u8(each(0..128))
+  first = readout_with_check("/ISK5", check)
+  again = concat([[0x15], block_with_check(check)])
+  expect outline(concat([first, again, again, good()])) == "TTTT"
+  expect outline(concat([first.replace("C.1", "C.2"), again, good()])) == "!TT"
+  expect outline(concat([first, again.replace("C.1", "C.2"), again, good()])) == "T!TT"
+}
+
+test "a check character that looks like NAK doesn't ask for a repeat" {
+  first = readout_with_check("/ISK5", 0x15)
+  rest = concat([each("", "\r\n"), data_block("a(1)!")])
+  expect outline(first + rest) == "T!"
+  expect outline(first.replace("C.1", "C.2") + rest) == "!!"
+}
+
+test "a repeat that's cut off anywhere is reported, and doesn't lose the next message" {
+  again = repeat_of("a(1)!")
+  head = again[..each(1..again.size)]
+  expect outline(concat([good(), head, good()])) == "T!T"
+  expect outline(concat([good(), head])) == "T!"
+}
+
+test "a repeat with any one byte changed gives nothing" {
+  at = each(0..repeat_of("a(1)!").size)
+  for flipped in 1..256 {
+    var again = repeat_of("a(1)!")
+    again[at] ^= u8(flipped)
+    expect outline(good() + again) is "T!" | "T!!"
+  }
 }

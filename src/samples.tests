@@ -25,3 +25,6 @@ pub fn reading_with_xor(sum: u8) -> List<u8> {
 pub fn readout_with_check(meter: Str, check: u8) -> List<u8> {
   readout(meter, concat([reading_with_xor(check ^ '!' ^ 0x03), "\r\n!\r\n"]))
 }
+
+// The reader's NAK, and the block that the meter then sends.
+pub fn repeat_of(data: [u8]) -> List<u8> { concat([[0x15], data_block(data)]) }
