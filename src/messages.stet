@@ -77,10 +77,15 @@ spec fn is_faithful(capture: [u8], block: Block, meter: Identification?, outcome
 }
 
 // The earlier message has a line, an ETX and a byte after that. One NAK then leads to the block.
+// If that message was refused, no other meter's line is inside it.
 spec fn is_repeat_of(capture: [u8], earlier: Message, block: Block) -> Bool {
-  earlier.meter is not none
-    and capture.get(earlier.block.end) == etx
-    and repeats.has_lone_nak(capture, earlier.block.end + 2, block.start)
+  Block { start, end } = earlier.block
+  earlier.meter is some(meter)
+    and start < end < capture.size
+    and capture[end] == etx
+    and repeats.has_lone_nak(capture, end + 2, block.start)
+    and (earlier.outcome is :accepted(_)
+      or not repeats.names_other_meter(capture[start + 1..end], meter.line))
 }
 
 // A repeat has the earlier message's line. Any other message has the line before its block, if any.
@@ -134,10 +139,23 @@ pub fn decode(capture: [u8]) -> List<Message> {
 
 // Returns the earlier message's line if the block is a repeat of it.
 fn repeated_meter(capture: [u8], earlier: Message, block: Block) -> Identification? {
+  require earlier.block.start < earlier.block.end
   claim result == if is_repeat_of(capture, earlier, block) { earlier.meter } else { none }
 
-  if capture.get(earlier.block.end) != etx { return none }
-  if repeats.asks_again(capture, earlier.block.end + 2, block.start) { earlier.meter } else { none }
+  Block { start, end } = earlier.block
+  meter = try earlier.meter
+  if capture.get(end) != etx or not repeats.asks_again(capture, end + 2, block.start) {
+    return none
+  }
+
+  // If a meter is cut off and the next one's STX is lost, their blocks run together. What's sent
+  // again is then the second meter's block, which mustn't be shown under the first one's name.
+  if earlier.outcome is :refused(_)
+      and repeats.has_other_meter(capture[start + 1..end], meter.line) {
+    return none
+  }
+
+  meter
 }
 
 fn decode_block(capture: [u8], block: Block, meter: Identification?) -> Outcome {

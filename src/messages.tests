@@ -1,4 +1,4 @@
-import ./samples { data_block, reading_with_xor, readout, readout_with_check }
+import ./samples { data_block, reading_with_xor, readout, readout_with_check, repeat_of }
 
 const first_meter = "/ISK5MT174"
 const first_data = "1.8.0(0012.50*kWh)\r\nC.3(500*imp/kWh)\r\n0.9.1(120000)\r\n!\r\n"
@@ -132,4 +132,40 @@ test "a block with its closing ! is accepted even if the rest of a block follows
 
 test "an intact readout is accepted if its meter's name has a closing parenthesis" {
   expect accepted_meters(readout("/ABC5Type 1)", first_data)) == ["/ABC5Type 1)"]
+}
+
+// One meter is cut off, and the next one's STX is lost or damaged, so their blocks run together.
+fn run_together(size: Int, next_meter: Str) -> List<u8> {
+  opening = each("{next_meter}\r\n", "/?!\r\n{next_meter}\r\n\u{6}050\r\n")
+  block = data_block("2.8.0(007)\r\n!\r\n").replace([0x02], each("", "B", "\0"))
+  concat([first()[..size], opening, block])
+}
+
+test "a repeat isn't credited to a meter that was cut off before another began" {
+  size = each(first_meter.size + 3..first().size - 1)
+  again = repeat_of("2.8.0(007)\r\n!\r\n")
+  capture = concat([run_together(size, second_meter), again, again])
+  expect refusals(capture) is [_, :no_identification, :no_identification]
+}
+
+test "a repeat is shown if the meter that began again is the same one" {
+  capture = run_together(20, first_meter) + repeat_of(first_data)
+  expect accepted_meters(capture) == ["/ISK5MT174"]
+}
+
+test "an accepted block's repeat is shown, even if an address looks like a meter" {
+  data = "x/ABC(1)\r\n!\r\n"
+  expect accepted_meters(readout(first_meter, data) + repeat_of(data))
+    == ["/ISK5MT174", "/ISK5MT174"]
+}
+
+test "a repeat makes up for any one changed byte of data, unless that's now STX or ETX" {
+  at = each(first_meter.size + 3..first().size - 2)
+  for flipped in 1..256 {
+    var damaged = first()
+    damaged[at] ^= u8(flipped)
+    if damaged[at] is 0x02 | 0x03 { continue }
+
+    expect accepted_meters(damaged + repeat_of(first_data)) == ["/ISK5MT174"]
+  }
 }
