@@ -3,7 +3,7 @@
 import csv
 import server/scenarios { run_command }
 import ./main
-import ./samples { readout }
+import ./samples { readout, repeat_of }
 
 // Each has the names that should match it, written out by hand.
 table Address | text: Str       | names: [Str] {
@@ -22,7 +22,9 @@ table Value | text: Str {
 
 type Part { value: Value, has_unit: Bool }
 type Register { address: Address, first: Part, later: List<Part> }
-type Sent { unaddressed: List<Part>, registers: List<Register>, is_damaged: Bool }
+
+// If it has no `meter`, it's sent after a NAK, with no identification line.
+type Sent { meter: u8?, unaddressed: List<Part>, registers: List<Register>, is_damaged: Bool }
 
 fn Part.unit(self) -> Str {
   if @has_unit { "kWh" } else { "" }
@@ -38,23 +40,29 @@ fn Sent.bytes(self) -> List<u8> {
     for part in register.parts() { data.add(part.text()) }
   }
 
-  var bytes = readout("/ABC5", "{data}!\r\n")
+  data.add("!\r\n")
+  var bytes = if @meter is some(meter) { readout("/ABC5M{meter}", data) } else { repeat_of(data) }
   if @is_damaged { bytes[bytes.size - 1] ^= 0x80 }
   bytes
 }
 
-fn row_start(index: Int) -> List<Text> { ["standard input", "{index + 1}", "/ABC5"] }
+// The first cells of a message's rows, or none if it's refused.
+fn row_start(session: [Sent], index: Int) -> List<Text>? {
+  if session[index].is_damaged { return none }
+  meter = try session[..index + 1].filter_map(sent => sent.meter).last()
+  ["standard input", "{index + 1}", "/ABC5M{meter}"]
+}
 
 test "--csv agrees with the model" (session: List<Sent>) with scenarios {
   var rows: List<List<Text>> = [["capture", "message", "meter", "address", "part", "value", "unit"]]
   for index, sent in session {
-    if sent.is_damaged { continue }
+    start = row_start(session, index) else continue
 
     var registers: List<(Str, List<Part>)> = [("", sent.unaddressed)]
     for register in sent.registers { registers.push((register.address.text, register.parts())) }
     for (address, parts) in registers {
       for at, part in parts {
-        rows.push(row_start(index) + [address, "{at + 1}", part.value.text, part.unit()])
+        rows.push(start + [address, "{at + 1}", part.value.text, part.unit()])
       }
     }
   }
@@ -67,7 +75,7 @@ test "--csv agrees with the model" (session: List<Sent>) with scenarios {
 }
 
 fn has_problem(session: [Sent]) -> Bool {
-  session.is_empty() or session.any(sent => sent.is_damaged)
+  session.is_empty() or session[0].meter is none or session.any(sent => sent.is_damaged)
 }
 
 type PartNumber = Int where 1 <= it <= 3
@@ -82,9 +90,7 @@ test "--pick agrees with the model" (session: List<Sent>, columns: WantedList) w
 
   var rows: List<List<Text>> = [header], gaps = List<Text>()
   for index, sent in session {
-    if sent.is_damaged { continue }
-
-    var row = row_start(index)
+    var row = row_start(session, index) else continue
     for wanted in columns {
       var matching = List<Register>()
       for register in sent.registers {

@@ -24,6 +24,18 @@ expect_result "many readouts" "0 262144 0"
 expect_result "many readouts as CSV" "0 262144 0" --csv
 expect_result "many readouts that lack a name" "1 262144 262144" --pick=1.8.0,2.8.0
 
+{ printf '/LGZ4\r\n\002!\r\n\003%%'; repeat '\025\0021.8.0(007.50*kWh)\r\n!\r\n\003\170' 18; } > in
+expect_result "many repeats of one block" "0 262144 0"
+expect_result "many repeats of one block as CSV" "0 262144 0" --csv
+expect_result "many repeats that lack a name" "1 262144 262146" --pick=1.8.0,2.8.0
+
+# A refused block is searched for another meter's line, once, before its repeat is shown.
+{
+  printf '/LGZ4\r\n\002'; repeat '\n' 20; repeat '/kWh)' 20; printf '\n\003x'
+  repeat '\000' 20; repeat '\025\0021.8.0(007.50*kWh)\r\n!\r\n\003\170' 17
+} > in
+expect_result "many repeats of a long damaged block" "1 131072 1"
+
 # An even number of equal lines leaves the check character as that of the end line alone.
 { printf '/LGZ4\r\n\002'; repeat '1.8.0(007.50*kWh)\r\n' 18; printf '!\r\n\003%%'; } > in
 expect_result "one long readout" "0 262144 0"
