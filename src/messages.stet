@@ -68,7 +68,13 @@ spec fn is_faithful(capture: [u8], block: Block, meter: Identification?, outcome
       and is_well_formed(capture[block.start + 1..block.end])
       and registers.are_readings_of(capture[block.start + 1..block.end], readings)
       and not is_continued(capture, block)
-    :refused(:unverified(_)) => not passes_check(capture, block)
+    :refused(:unverified(:no_etx)) => capture.get(block.end) != etx
+    :refused(:unverified(:no_check_character)) => capture.get(block.end) == etx
+      and (block.end + 1 == capture.size or opens_message(capture, block.end + 1))
+    :refused(:unverified(:mismatch(_, _))) => not passes_check(capture, block)
+      and not opens_message(capture, block.end + 1)
+      and capture.get(block.end) == etx
+      and block.end + 1 < capture.size
     :refused(:no_identification) => passes_check(capture, block) and meter is none
     :refused(:malformed(_)) =>
       passes_check(capture, block) and not is_well_formed(capture[block.start + 1..block.end])
@@ -106,6 +112,10 @@ pub fn decode(capture: [u8]) -> List<Message> {
 
   claim every i, message in result { is_attributed(capture, result.get(i - 1), message) }
 
+  claim every message in result {
+    if message.meter is some(meter) { registers.is_printable(meter.line) }
+  }
+
   // No message is lost, whatever came before it, and none is given twice.
   claim every at in 0..capture.size {
     if framing.opens_block(capture, at) {
@@ -121,8 +131,18 @@ pub fn decode(capture: [u8]) -> List<Message> {
       or result[i - 1].end() <= result[i].start()
   }
 
+  // Between a repeat and the end of the message before it, there's only filler and the one NAK.
+  claim every i in 1..result.size {
+    if result[i].is_repeat {
+      repeats.has_lone_nak(capture, result[i - 1].end(), result[i].start())
+    }
+  }
+
   var decoded = List<Message>()
-  for block in framing.find_blocks(capture) {
+  blocks = framing.find_blocks(capture)
+  for index, block in blocks {
+    invariant decoded.size == index and every i in 0..index { decoded[i].block == blocks[i] }
+
     repeated = if decoded.last() is some(earlier) {
       repeated_meter(capture, earlier, block)
     } else {
@@ -139,7 +159,7 @@ pub fn decode(capture: [u8]) -> List<Message> {
 
 // Returns the earlier message's line if the block is a repeat of it.
 fn repeated_meter(capture: [u8], earlier: Message, block: Block) -> Identification? {
-  require earlier.block.start < earlier.block.end
+  require earlier.block.start < earlier.block.end and block.start < capture.size
   claim result == if is_repeat_of(capture, earlier, block) { earlier.meter } else { none }
 
   Block { start, end } = earlier.block

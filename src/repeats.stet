@@ -12,8 +12,10 @@ pub spec fn has_lone_nak(bytes: [u8], start: Int, end: Int) -> Bool {
 
 // Takes the offsets at which one message ends and the next block starts.
 pub fn asks_again(capture: [u8], start: Size, end: Size) -> Bool {
+  require end <= capture.size
   claim result == has_lone_nak(capture, start, end)
 
+  if start >= end { return false }
   asked = capture.skip(start, filler)
   capture.get(asked) == nak and asked < end <= capture.skip(asked + 1, filler)
 }
@@ -42,6 +44,16 @@ pub fn has_other_meter(data: [u8], meter: [u8]) -> Bool {
 
   var start = 0
   for at, byte in data {
+    invariant 0 <= start <= at and (start == 0 or data[start - 1] == '\n')
+    invariant every other in start..at { data[other] != '\n' }
+    invariant every from in 0..at {
+      every to in from + 1..=at {
+        if is_whole_line(data, from, to) and identification.find(data[from..to]) is some(other) {
+          other.line == meter
+        }
+      }
+    }
+
     if byte != '\n' { continue }
     if identification.find(data[start..at + 1]) is some(other) and other.line != meter {
       return true

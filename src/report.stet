@@ -130,6 +130,14 @@ pub fn describe(capture: [u8]) -> List<Item> {
     invariant every at in 0..described { is_accounted_for(capture, decoded, items, at) }
 
     // The gap before a repeat has only filler and its NAK.
+    prove if message.is_repeat {
+      repeats.has_lone_nak(capture, described, message.block.start)
+    }
+
+    prove if message.is_repeat {
+      every at in described..message.start() { is_expected(capture, decoded, at) }
+    }
+
     if not message.is_repeat {
       proof clean_gap(capture, decoded, index, described, message.start())
       if describe_gap(capture, described, message.start()) is some(item) { items.push(item) }
@@ -220,7 +228,7 @@ spec fn is_quiet(capture: [u8], start: Int, end: Int) -> Bool {
 // In a clean capture, the gap before each message has only filler and whole requests.
 proof fn clean_gap(capture: [u8], decoded: [Message], index: Int, start: Int, end: Int) {
   require decoded == messages.decode(capture)
-  require 0 <= index <= decoded.size
+  require 0 <= index <= decoded.size and (index == decoded.size or not decoded[index].is_repeat)
   require start == if index == 0 { 0 } else { decoded[index - 1].end() }
   require end == if index == decoded.size { capture.size } else { decoded[index].start() }
   claim if is_clean(capture, decoded) { is_quiet(capture, start, end) }
@@ -230,6 +238,8 @@ proof fn clean_gap(capture: [u8], decoded: [Message], index: Int, start: Int, en
     prove every i in 0..decoded.size { decoded[i].start() < decoded[i].end() }
     prove every i in 0..index { decoded[i].end() <= start }
     prove every i in index..decoded.size { end <= decoded[i].start() }
+    prove every at in start..end { not is_in_accepted(decoded, at) }
+    prove every at in start..end { not is_nak_of_repeat(capture, decoded, at) }
     prove every at in start..end { strays.is_skippable(capture, at) }
 
     // No request reaches into the gap from a check character, or out of it into a meter's line.
