@@ -289,6 +289,68 @@ pub proof fn good_readout_is_never_lost(
   grammar.has_no_control_byte(capture[open + 1..close])
 }
 
+// A block that has a line of its own is never taken for a repeat, and shown under another name.
+pub proof fn own_line_is_kept(capture: [u8], open: Size, start: Size, end: Size) {
+  require open < capture.size and identification.identifies(capture[..open], start, end)
+  claim every message in decode(capture) {
+    if message.block.start == open {
+      not message.is_repeat and message.meter is some(meter) and meter.line == capture[start..end]
+    }
+  }
+}
+
+// However the first block's data and check character were damaged, a good block that's sent after
+// NAK gives its own readings, under the line `start..end` that came before the first.
+pub proof fn good_repeat_is_never_lost(
+  capture: [u8],
+  start: Size,
+  end: Size,
+  first: Block,
+  open: Size,
+  close: Size,
+) {
+  require framing.is_block(capture, first) and capture.get(first.end) == etx
+  require identification.identifies(capture[..first.start], start, end)
+  require not repeats.names_other_meter(capture[first.start + 1..first.end], capture[start..end])
+  require repeats.has_lone_nak(capture, first.end + 2, open)
+  require is_good_block(capture, open, close) and grammar.has_closing_mark(capture[open + 1..close])
+  require capture[close + 1] != '/'
+    or close + 2 == capture.size
+    or capture[close + 2] is not '?' | 'A'..='Z' | 'a'..='z'
+
+  claim any message in decode(capture) {
+    message.block.start == open
+      and message.outcome is :accepted(readings)
+      and registers.are_readings_of(capture[open + 1..close], readings)
+      and message.meter is some(meter)
+      and meter.line == capture[start..end]
+  }
+
+  own_line_is_kept(capture, first.start, start, end)
+  prove not opens_message(capture, close + 1)
+  grammar.has_no_control_byte(capture[open + 1..close])
+
+  // No block opens between the two, so they're neighbors.
+  decoded = decode(capture)
+  prove framing.opens_block(capture, open)
+  prove every at in first.start + 1..open { not framing.opens_block(capture, at) }
+  prove every j in 0..decoded.size {
+    every i in 0..j { decoded[i].block.start < decoded[j].block.start }
+  }
+
+  prove every other: Block {
+    if other.start == first.start and framing.is_block(capture, other) { other == first }
+  }
+
+  prove every i in 0..decoded.size {
+    if decoded[i].block.start == open { i > 0 and decoded[i - 1].block.start == first.start }
+  }
+
+  prove every i in 0..decoded.size {
+    if decoded[i].block.start == open { i > 0 and decoded[i - 1].block == first }
+  }
+}
+
 // A changed byte in a block gives no table, even if it looks like STX or ETX. The one exception is
 // an ETX after the last reading, which leaves the table as it was sent.
 pub proof fn changed_byte_is_caught(sent: [u8], capture: [u8], open: Size, close: Size, at: Size) {
