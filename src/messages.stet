@@ -284,7 +284,6 @@ pub proof fn good_readout_is_never_lost(
   }
 
   prove identification.identifies(capture[..open], start, end)
-  prove not opens_message(capture, close + 1)
 
   grammar.has_no_control_byte(capture[open + 1..close])
 }
@@ -327,27 +326,19 @@ pub proof fn good_repeat_is_never_lost(
   }
 
   own_line_is_kept(capture, first.start, start, end)
-  prove not opens_message(capture, close + 1)
   grammar.has_no_control_byte(capture[open + 1..close])
 
-  // No block opens between the two, so they're neighbors.
   decoded = decode(capture)
   prove framing.opens_block(capture, open)
+
+  // No block opens between the two, so they're neighbors.
   prove every at in first.start + 1..open { not framing.opens_block(capture, at) }
   prove every j in 0..decoded.size {
     every i in 0..j { decoded[i].block.start < decoded[j].block.start }
   }
 
-  prove every other: Block {
-    if other.start == first.start and framing.is_block(capture, other) { other == first }
-  }
-
   prove every i in 0..decoded.size {
     if decoded[i].block.start == open { i > 0 and decoded[i - 1].block.start == first.start }
-  }
-
-  prove every i in 0..decoded.size {
-    if decoded[i].block.start == open { i > 0 and decoded[i - 1].block == first }
   }
 }
 
@@ -366,7 +357,6 @@ pub proof fn changed_byte_is_caught(sent: [u8], capture: [u8], open: Size, close
 
   data = sent[open + 1..close]
   grammar.has_no_control_byte(data)
-  prove every other in open + 1..close { sent[other] != stx and sent[other] != etx }
 
   // An ETX ends the block early. An STX cuts it off, and any other byte fails the check.
   if capture[at] == etx {

@@ -46,13 +46,6 @@ pub fn has_other_meter(data: [u8], meter: [u8]) -> Bool {
   for at, byte in data {
     invariant 0 <= start <= at and (start == 0 or data[start - 1] == '\n')
     invariant every other in start..at { data[other] != '\n' }
-    invariant every from in 0..at {
-      every to in from + 1..=at {
-        if is_whole_line(data, from, to) and identification.find(data[from..to]) is some(other) {
-          other.line == meter
-        }
-      }
-    }
 
     if byte != '\n' { continue }
     if identification.find(data[start..at + 1]) is some(other) and other.line != meter {

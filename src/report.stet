@@ -234,16 +234,15 @@ proof fn clean_gap(capture: [u8], decoded: [Message], index: Int, start: Int, en
   claim if is_clean(capture, decoded) { is_quiet(capture, start, end) }
 
   if is_clean(capture, decoded) {
-    prove 0 <= start <= end <= capture.size
     prove every i in 0..decoded.size { decoded[i].start() < decoded[i].end() }
     prove every i in 0..index { decoded[i].end() <= start }
     prove every i in index..decoded.size { end <= decoded[i].start() }
-    prove every at in start..end { not is_in_accepted(decoded, at) }
     prove every at in start..end { not is_nak_of_repeat(capture, decoded, at) }
-    prove every at in start..end { strays.is_skippable(capture, at) }
 
-    // No request reaches into the gap from a check character, or out of it into a meter's line.
+    // No request reaches into the gap from a check character.
     prove start == 0 or capture[start - 2] == etx
+
+    // Nor does one reach out of it, into a meter's line.
     prove end == capture.size or (capture[end] == '/' and capture[end + 1] != '?')
     prove every from in 0..end {
       every to in start + 1..=capture.size {
