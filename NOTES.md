@@ -98,8 +98,9 @@
   is damaged into STX, and the check happens to match, the rest of the block is shown as from
   `/ABC(1)`. So is a repeat of it, whether or not that check matched. All of these exit with 1.
 - A repeat is refused if the damage that caused it added an STX or ETX to the earlier block, or took
-  one away, or took its check character. What precedes the NAK is then usually no whole message with
-  a line. It's also refused if damage to a parenthesis made a unit such as `/KVARH` pass for a meter.
+  one away, or took its check character. That is, unless what precedes the NAK still reads as a
+  whole message with a line. It's also refused after a refused block in which an address such as
+  `x/ABC`, or a unit such as `/KVARH` that lost a parenthesis, passes for another meter's line.
 - If a capture loses everything from inside one meter's block to beyond the next meter's line, the
-  two look like one damaged message. A repeat of the second is then shown under the first one's name.
+  two look like one damaged message. A repeat of the second then gets the first one's name.
 - A name can't hold a comma, and its ADDRESS can't hold a slash. `--csv` shows such registers.

@@ -24,6 +24,19 @@ decoding goes on. Each capture is read to its end, into memory, before any of it
 | 2 | A file couldn't be read, or the command line was wrong. |
 | 3 | The output couldn't be written. |
 
+## Repeats
+When a readout arrives damaged, the reader sends NAK (0x15), and the meter sends its block again
+without its identification line. **Such repeats are shown,** in tables and in CSV, under the line of
+the message before them. Each is a message of its own, with the next number, at the byte of its STX,
+and has to pass its own check. The earlier message keeps its outcome: if it was refused, that's
+still reported and the exit code is still 1, and if both were accepted, both are shown.
+
+A repeat follows the earlier message's check character and one NAK, with nothing else between them
+but filler, and may be repeated in turn. Any other block with no line is refused. That includes a
+capture's first, and one after a message that has no line or was cut off before ETX. It also
+includes one after a refused block with another meter's line inside it, since either meter may have
+sent it.
+
 ## For a spreadsheet
 Two options print CSV in place of the tables, with one header for the whole run. A refused message
 gives no row. **Import the columns as text,** since a spreadsheet may drop a value's zeros or take
@@ -56,6 +69,8 @@ one that follow it. These are its parts, numbered from 1. With the readout above
 ## What's proved
 For every capture, with the forms of lines, readings and requests that NOTES.md gives:
 - Every STX that doesn't directly follow an ETX starts exactly one message, whatever came before it.
+- A block is a repeat in just the cases above, and then has the earlier message's identification
+  line. A block that has a line of its own always keeps it. All that follows holds for repeats too.
 - A message is accepted if it has an identification line, a well-formed block, ETX and the right
   check character, and is otherwise refused. A slash that starts a request or the next block's
   identification line doesn't count as a check character. A block with no closing `!` is also
@@ -66,13 +81,16 @@ For every capture, with the forms of lines, readings and requests that NOTES.md 
 - Nothing that comes before a good readout can lose it, if it has a line of the usual form with no
   other slash, then CR LF, then a block with its `!`. That leaves out a name with a `)` right after
   a cut inside parentheses, and a check character of `/` that's followed by a letter or `?`.
+- A good repeat with its `!` gives its own readings, however the data and the check character before
+  it were damaged, if that block has its own line and its ETX, and holds no other meter's line. That
+  leaves out the same check character of `/`.
 - An accepted message has one reading for each opening parenthesis, in order. The value and the
   unit are exactly the bytes in those parentheses, split at the first asterisk. With no asterisk,
   there's no unit. The address is all that precedes them since the last reading, less leading
   separators.
 - With neither option, there's one table for each accepted message, in order, and no other. Its
-  heading ends with the whole identification line that precedes the block, and each reading has a
-  line of its exact bytes, with spaces between the address, the value and the unit.
+  heading ends with the message's whole identification line, and each reading has a line of its
+  exact bytes, with spaces between the address, the value and the unit.
 - With `--csv`, there's one row for each of those readings, in order, and no other. It has the
   meter's line, the register's address, the part's number, and the reading's own value and unit.
 - With `--pick`, there's one row for each accepted message, in order, and no other. A name's cells
@@ -80,10 +98,11 @@ For every capture, with the forms of lines, readings and requests that NOTES.md 
   there's no one such value, and only then, they're empty and the name is a problem.
 - CSV has one header, ahead of its rows. A cell is quoted only for a comma or a double quote, and a
   strict CSV reader gets back exactly the cells of each line.
-- Every byte is in an accepted message, is filler or part of a request, or is covered by a reported
-  problem. No byte is in two messages, unless the first was cut off before ETX.
+- Every byte is in an accepted message, is filler, part of a request or the NAK before a repeat, or
+  is covered by a reported problem. No byte is in two messages, unless the first was cut off before
+  ETX. A repeat starts at its STX, so the line that it takes isn't part of it.
 - Each refused message is a problem, and so is a capture with no readout. A capture of accepted
-  messages, filler and requests has none, apart from picked names that have no value.
+  messages, filler, requests and repeats' NAKs has none, apart from picked names that have no value.
 - Unless output is lost, a capture's tables or rows are all that's printed for it on standard
   output, and each problem is reported once on standard error. Its exit code is 1 if it has a
   problem, 2 if it can't be read, and otherwise 0. The command exits with the highest of its
@@ -97,10 +116,12 @@ For every capture, with the forms of lines, readings and requests that NOTES.md 
 - Reading the command line, including the names after `--pick`, opening the files that it names, and
   the exit codes for a wrong option and for lost output.
 - That the time taken and the output grow in step with the size of the capture. CSV repeats the
-  meter's line and the address in every row, so it also grows with their lengths.
+  meter's line and the address in every row, so it also grows with their lengths. Each repeat's
+  heading has the meter's line again, so the output and the memory grow with that line's length too.
 
 ## What can't be caught
 An exclusive-or misses some damage, such as two digits that are swapped, and it doesn't cover the
 identification line. So a name that's damaged into another name is shown as it arrived. A lost check
-character goes unnoticed if the next byte happens to match, apart from the slashes above. NOTES.md
-ends with the limits: the captures that can be read in two ways, and which way is taken.
+character goes unnoticed if the next byte happens to match, apart from the slashes above. Nothing in
+a repeat names its meter, so it can get the wrong name if the capture lost that meter's line.
+NOTES.md ends with the limits: the captures that can be read in two ways, and which way is taken.
