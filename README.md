@@ -34,8 +34,8 @@ still reported and the exit code is still 1, and if both were accepted, both are
 A repeat follows the earlier message's check character and one NAK, with nothing else between them
 but filler, and may be repeated in turn. Any other block with no line is refused. That includes a
 capture's first, and one after a message that has no line or was cut off before ETX. It also
-includes one after a refused block with another meter's line inside it, since either meter may have
-sent it.
+includes one after a refused block that seems to hold another meter's line, since either meter may
+have sent it. A damaged reading with a slash, such as `(500*imp/KVARH)`, can pass for such a line.
 
 ## For a spreadsheet
 Two options print CSV in place of the tables, with one header for the whole run. A refused message
@@ -67,47 +67,59 @@ one that follow it. These are its parts, numbered from 1. With the readout above
   cells are empty, a line on standard error says so, and the exit code is at least 1.
 
 ## What's proved
-For every capture, with the forms of lines, readings and requests that NOTES.md gives:
+These hold for every capture. A block is the data between STX and ETX, and a meter's line is its
+identification line. NOTES.md gives the exact forms of lines, readings and requests.
+
+Which messages are accepted:
 - Every STX that doesn't directly follow an ETX starts exactly one message, whatever came before it.
-- A block is a repeat in just the cases above, and then has the earlier message's identification
-  line. A block that has a line of its own always keeps it. All that follows holds for repeats too.
-- A message is accepted if it has an identification line, a well-formed block, ETX and the right
-  check character, and is otherwise refused. A slash that starts a request or the next block's
-  identification line doesn't count as a check character. A block with no closing `!` is also
-  refused if the rest of a block follows it, since its ETX may be a damaged byte.
-- A message with one byte of its block changed is refused, even if that byte now looks like STX or
-  ETX. The one exception is an ETX after the last reading, which costs no reading. That the bytes
-  after a false STX give no table of their own is only tested, and NOTES.md has an exception.
-- Nothing that comes before a good readout can lose it, if it has a line of the usual form with no
-  other slash, then CR LF, then a block with its `!`. That leaves out a name with a `)` right after
-  a cut inside parentheses, and a check character of `/` that's followed by a letter or `?`.
-- A good repeat with its `!` gives its own readings, however the data and the check character before
-  it were damaged, if that block has its own line and its ETX, and holds no other meter's line. That
-  leaves out the same check character of `/`.
+- A message is accepted if it has a meter's line, a well-formed block, ETX and the right check
+  character, and is otherwise refused. There are two exceptions, both refused: a check character of
+  `/` that starts a request or the next meter's line, and a block with no closing `!` whose data
+  seems to go on after its ETX.
+- A message with one byte of its block changed is refused, unless a byte after its last reading
+  became ETX, which costs no reading. If a byte became STX, it's only tested that the rest of the
+  block gives no table, and NOTES.md has an exception.
+- Nothing that comes before a good readout can lose it. That's proved for a usual name, such as
+  `/LGZ4ZMD`, with no second slash, followed directly by CR LF and STX. It leaves out a name with a
+  `)`, if the message before it was cut off inside parentheses.
+- A block is a repeat in just the cases under Repeats, and then has the earlier message's line. A
+  block that has a line of its own always keeps it.
+- A good repeat gives its own readings, even if the block before it was damaged. That's proved for
+  a first repeat, and not for all damage. The repeat can be lost if the earlier message gained or
+  lost an STX or ETX, lost its check character, or now holds text that passes for a meter's line.
+
+A good readout or repeat here means an undamaged one with its closing `!`. Those two rules leave out
+a check character of `/` that's followed by a letter or `?`.
+
+What's shown, for repeats too:
 - An accepted message has one reading for each opening parenthesis, in order. The value and the
   unit are exactly the bytes in those parentheses, split at the first asterisk. With no asterisk,
-  there's no unit. The address is all that precedes them since the last reading, less leading
-  separators.
-- With neither option, there's one table for each accepted message, in order, and no other. Its
-  heading ends with the message's whole identification line, and each reading has a line of its
-  exact bytes, with spaces between the address, the value and the unit.
+  there's no unit. The address is the text since the last reading, less leading spaces and line
+  ends.
+- Without `--csv` or `--pick`, there's one table for each accepted message, in order, and no other.
+  Its heading ends with the meter's line. Each reading has a row of its exact bytes, with spaces
+  between the address, the value and the unit.
 - With `--csv`, there's one row for each of those readings, in order, and no other. It has the
   meter's line, the register's address, the part's number, and the reading's own value and unit.
 - With `--pick`, there's one row for each accepted message, in order, and no other. A name's cells
-  hold the value and the unit of that part of the one register that it matches in that message. If
-  there's no one such value, and only then, they're empty and the name is a problem.
+  hold the value and the unit that the message has for it. If the name is missing or ambiguous,
+  they're empty.
 - CSV has one header, ahead of its rows. A cell is quoted only for a comma or a double quote, and a
   strict CSV reader gets back exactly the cells of each line.
-- Every byte is in an accepted message, is filler, part of a request or the NAK before a repeat, or
-  is covered by a reported problem. No byte is in two messages, unless the first was cut off before
-  ETX. A repeat starts at its STX, so the line that it takes isn't part of it.
-- Each refused message is a problem, and so is a capture with no readout. A capture of accepted
-  messages, filler, requests and repeats' NAKs has none, apart from picked names that have no value.
-- Unless output is lost, a capture's tables or rows are all that's printed for it on standard
-  output, and each problem is reported once on standard error. Its exit code is 1 if it has a
-  problem, 2 if it can't be read, and otherwise 0. The command exits with the highest of its
-  captures' codes.
-- Decoding a capture and wording the results never crashes or loops forever, given enough memory.
+
+What's reported:
+- Each refused message is reported as a problem. So is a capture with no readout, and a picked name
+  that's missing or ambiguous.
+- No byte is passed over silently, except filler, requests and the NAK before a repeat. Every other
+  byte is in an accepted message, or is covered by a reported problem. No byte is in two messages,
+  unless the first was cut off before ETX.
+- There are no false alarms. If a capture has only accepted messages and those silent bytes, only a
+  picked name can be a problem.
+- Unless output is lost, standard output has only the tables or the CSV, and each problem is
+  reported once on standard error. A capture's exit code is 1 if it has a problem, 2 if it can't be
+  read, and otherwise 0. The command exits with the highest of its captures' codes.
+- Decoding a capture and making its tables and rows never crashes or loops forever, given enough
+  memory.
 
 ## What's only tested
 - That a table's columns line up, and that the CSV's header has the right title over each column.
@@ -123,5 +135,6 @@ For every capture, with the forms of lines, readings and requests that NOTES.md 
 An exclusive-or misses some damage, such as two digits that are swapped, and it doesn't cover the
 identification line. So a name that's damaged into another name is shown as it arrived. A lost check
 character goes unnoticed if the next byte happens to match, apart from the slashes above. Nothing in
-a repeat names its meter, so it can get the wrong name if the capture lost that meter's line.
-NOTES.md ends with the limits: the captures that can be read in two ways, and which way is taken.
+a block names its meter, so a readout or a repeat can get the previous meter's name if its own
+meter's line was lost or damaged. NOTES.md ends with the limits: the captures that can be read in
+two ways, and which way is taken.
