@@ -54,3 +54,60 @@ README.md or NOTES.md names each of these gaps. I saw each one, and they could h
 6. **A good readout can be refused because of its neighbor:** one with no `!` if the next message
    lost its start, and one from `/abc5` after a cut inside parentheses. Both are reported.
 7. **A value such as `=1+1` goes into the CSV as it is,** so a spreadsheet may run it as a formula.
+
+## 2027-01-06, at bcd3782
+No new bug was found. The one above is still there, and it's wider than that review says. Inputs are
+`printf` formats, as above.
+
+### What I tried
+- 200,000 random captures, against the build from before repeats (6ed688c). The rows and reports
+  differed only where a NAK lay between a check character and an STX, and no earlier row was lost.
+- `--csv` and `--pick` on 20,000 readouts with look-alike addresses, against a model written from
+  NOTES.md. They agreed on every cell.
+- Readouts in six makers' styles: 129,000 with one byte changed before a repeat (leaving out STX and
+  ETX, as gap 3 has those), 36,000 cut off before another meter's, and 150,000 with two bursts of
+  damage. No cut lost the next meter's readout or its repeat. The bursts showed gaps 2, 8 and 9.
+- Slow and non-blocking pipes, both streams in one file, a stop and a resume, a pseudo-terminal, a
+  reset socket, `/dev/stdin`, `<(...)`, `-` twice, and `..` after a link.
+- Offsets past 4 GiB, a register of a million parts, 100 MB of noise, and long runs of one pattern.
+  100 MB of readouts took 1 s and 1 GB as `--csv`, and 5 s with 300 picked names.
+
+### The bug above also loses a repeat that has no slash in it
+
+    /ISK5MT174\r\n\002C.1.6/FDF5)\r\n!\r\n\003\026\025\002C.1.6(FDF5)\r\n!\r\n\003\026
+
+The `(` of the first block arrives as `/`. The reader sends NAK, and the block comes again, intact.
+
+- **Right:** message 1 is refused, and message 2 is shown from `/ISK5MT174`, with `C.1.6` and
+  `FDF5`, as the ticket asks. There's only one meter, and it sent no slash in any reading.
+- **Got:** no table. The NAK is reported as stray, and then `message 2 at byte 32: refused: no
+  identification line`. With `.` in place of that slash, it's shown. `0.2.2(ABB12345)` is lost in
+  the same way. It's rare: these were the only two of the 129,000 changes that lost a repeat.
+
+### For the owner to decide
+README.md or NOTES.md names each of these gaps, and the list above doesn't have them. I saw each.
+
+8. **Half a readout can be shown as whole, with exit code 0.** Here one flipped bit turns the `C` of
+   `C.1.0` into ETX, and the `.` after it happens to be the right check character. The capture ends
+   there, as it would if the reader stopped listening. The table has only `F.F`, and nothing says
+   that the closing `!` never came.
+
+       /LGZ4ZMD\r\n\002F.F(05)\r\n\003.
+
+9. **Two lost zeros give a wrong value, with exit code 0.** Any two equal bytes cancel in the check,
+   so `1005.0` is shown here as `15.0`. Even if a repeat follows with the right value, both are
+   shown, and nothing says that they differ. The ticket asks for that.
+
+       /LGZ4ZMD\r\n\0021.8.0(15.0*kWh)\r\n!\r\n\003~
+
+10. **One bad byte between a meter's line and STX loses a perfect readout, and all its repeats.**
+    That's where the speed changes, so noise is likely there. A damaged acknowledgement does the
+    same, and so does one that's echoed. It's reported as `no identification line`.
+
+        /LGZ4ZMD\r\n\006040\r\n\177\0021.8.0(7*kWh)\r\n!\r\n\003S
+
+11. **Reading a serial port directly gives no table.** Nothing is printed until the input ends, and
+    Ctrl-C or a read error drops the good readouts that had arrived. A pseudo-terminal that hung up
+    gave only `the system reported an error`, with exit code 2.
+12. **Two values in one pair of parentheses make a false unit.** `9.4(090.1*C&080.1*C)` is shown as
+    `090.1` with the unit `C&080.1*C`, and the exit code is 0.
