@@ -472,3 +472,38 @@ test "a block after two NAKs, or after a message that was cut off, is no repeat"
     }
   })
 }
+
+const seven_kwh = "1.8.0(7*kWh)\r\n!\r\n"
+
+// `head` ends where a second meter's STX was lost. That meter's block follows, and is sent again.
+fn without_stx(head: Str, data: Str) -> List<u8> {
+  concat([head, data_block(data)[1..], repeat_of(data)])
+}
+
+test "one meter's repeat isn't shown under the name of a meter that was cut off" with scenarios {
+  capture = without_stx("/LGZ4\r\n\u{2}1.8.0(00/?!\r\n/ISK5MT174\r", seven_kwh)
+  with_tool(() => {
+    expect run_command("", input: capture) == CommandResult {
+      exit_code: 1,
+      stderr: problems("standard input", [
+        "message 1 at byte 0 from /LGZ4: refused: "
+          + "the check character is 0x53, but the data gives 0x19",
+        "at byte 51: skipped 1 byte outside any message",
+        "message 2 at byte 52: refused: no identification line",
+      ]),
+    }
+  })
+}
+
+test "a second meter is noticed with no request, no slash or an unusual name" with scenarios {
+  head = "/ISK5MT174\r\n\u{2}0.0.0(00471"
+  with_tool(() => {
+    write_file("a.cap", without_stx("{head}100)\r\n1./LGZ4ZMD\r", isk_data))
+    write_file("b.cap", without_stx("{head}100)\r\n1./?!\r\nLGZ4ZMD\r\n\u{6}050\r\n", isk_data))
+    write_file("c.cap", without_stx("{head}/abc5\r\n", isk_data) + readout("/LGZ4ZMD", seven_kwh))
+
+    outcome = run_command("--csv a.cap b.cap c.cap")
+    expect outcome.stdout == lines([values_header, "c.cap,3,/LGZ4ZMD,1.8.0,1,7,kWh"])
+    expect outcome.exit_code == 1 and outcome.stderr.count("refused: no identification line") == 3
+  })
+}
