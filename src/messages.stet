@@ -298,6 +298,19 @@ pub proof fn own_line_is_kept(capture: [u8], open: Size, start: Size, end: Size)
   }
 }
 
+// A request starts a new session, so no repeat follows a refused block that holds one.
+pub proof fn request_rules_out_repeat(capture: [u8], index: Size, start: Size, end: Size) {
+  spec decoded = decode(capture)
+
+  require index + 1 < decoded.size and decoded[index].outcome is :refused(_)
+
+  spec data = capture[decoded[index].block.start + 1..decoded[index].block.end]
+
+  require strays.is_request(data, start, end)
+
+  claim not decoded[index + 1].is_repeat
+}
+
 // However the first block's data and check character were damaged, a good block that's sent after
 // NAK gives its own readings, under the line `start..end` that came before the first.
 pub proof fn good_repeat_is_never_lost(

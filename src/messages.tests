@@ -148,6 +148,32 @@ test "a repeat isn't credited to a meter that was cut off before another began" 
   expect refusals(capture) is [_, :no_identification, :no_identification]
 }
 
+// Whether the next meter's repeat is shown, wherever the first meter was cut off.
+fn is_ever_shown_after(opening: [u8]) -> Bool {
+  data = "2.8.0(007)\r\n!\r\n"
+  for size in first_meter.size + 3..first().size - 1 {
+    capture = concat([first()[..size], opening, data_block(data)[1..], repeat_of(data)])
+    if not accepted_meters(capture).is_empty() { return true }
+  }
+
+  false
+}
+
+// A name whose byte turns into a parenthesis can't be told from a reading, so that's left out.
+test "the next meter is noticed if any one byte after its slash is lost or changed" {
+  line = "{each("/LGZ4ZMD", "/abc5", "/KAM MC", "/ABC", "/ISK5MT174-1", "/ABC5 1/2 (v3)")}\r\n"
+  at = each(1..line.size)
+  for arrived in ["", "\0", "\u{7f}", "x", "7", " ", "/", "\r", "\n"] {
+    expect not is_ever_shown_after(concat([line[..at], arrived, line[at + 1..]]))
+  }
+}
+
+test "the next meter is noticed by its request, whatever is left of its line" {
+  line = "{second_meter}\r\n"
+  request = each("/?!", "/?!\r\n", "/?00471100!\r\n", "(/?!)")
+  expect not is_ever_shown_after(concat([request, line[each(0..=line.size)..]]))
+}
+
 test "a repeat is shown if the meter that began again is the same one" {
   capture = run_together(20, first_meter) + repeat_of(first_data)
   expect accepted_meters(capture) == ["/ISK5MT174"]
