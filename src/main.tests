@@ -507,3 +507,27 @@ test "a second meter is noticed with no request, no slash or an unusual name" wi
     expect outcome.exit_code == 1 and outcome.stderr.count("refused: no identification line") == 3
   })
 }
+
+// A readout in which `sent` arrives as `arrived`, and then its intact repeat.
+fn repaired(meter: Str, reading: Str, sent: Str, arrived: Str) -> List<u8> {
+  data = "{reading}\r\n!\r\n"
+  readout(meter, data).replace(sent, arrived) + repeat_of(data)
+}
+
+test "a damaged reading with a slash doesn't lose its repeat" with scenarios {
+  noise = each("\u{10}", "\0")
+  capture = repaired("/LGZ4ZMD", "0.3.1(500*imp/KVARH)", "500", "5{noise}0")
+    + repaired("/ISK5MT174", "C.1.6(FDF5)", "(", "/")
+    + repaired("/ABC5X", "0.9.2(06/JAN 27)", "06", "0{noise}")
+  with_tool(() => {
+    outcome = run_command("--csv", input: capture)
+    expect outcome.stdout == lines([
+      values_header,
+      "standard input,2,/LGZ4ZMD,0.3.1,1,500,imp/KVARH",
+      "standard input,4,/ISK5MT174,C.1.6,1,FDF5,",
+      "standard input,6,/ABC5X,0.9.2,1,06/JAN 27,",
+    ])
+    expect outcome.exit_code == 1 and outcome.stderr.lines().size == 3
+    expect outcome.stderr.count("refused: the check character is") == 3
+  })
+}
