@@ -195,3 +195,27 @@ test "a repeat makes up for any one changed byte of data, unless that's now STX 
     expect accepted_meters(damaged + repeat_of(first_data)) == ["/ISK5MT174"]
   }
 }
+
+// Damage that parts a slash from its closing parenthesis leaves what may be a meter's line.
+test "one changed byte doesn't lose the repeat of a reading that looks like a meter's name" {
+  reading = each(
+    "0.3.1(500*imp/KVARH)",
+    "0.9.2(06/JAN 27)(07/FEB 27)",
+    "C.1.6(FDF5)",
+    "0.2.2(ABB12345)",
+    "F.F(AB00)",
+    "6.33(1.2*m3/h)",
+  )
+  data = "{reading}\r\n1.8.0(7*kWh)\r\n!\r\n"
+  for at, sent in data.bytes {
+    follows_slash = data.bytes[..at].last_where(byte => byte is '/' | ')') == '/'
+    for arrived in 0..256 {
+      if arrived == sent or arrived is 0x02 | 0x03 { continue }
+      if follows_slash and (sent == ')' or u8(arrived) is '(' | '\r' | '\n') { continue }
+
+      var damaged = readout(first_meter, data)
+      damaged[first_meter.size + 3 + at] = u8(arrived)
+      expect accepted_meters(damaged + repeat_of(data)) == ["/ISK5MT174"]
+    }
+  }
+}
