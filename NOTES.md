@@ -1,10 +1,7 @@
 # Notes
 
 ## Open questions about the spec
-- Should a repeat be refused if the refused block before it holds another meter's identification
-  line? That's how it looks when one meter is cut off and the next one's STX is lost. The ticket
-  would show the second meter's readings under the first one's name, against rule 5. So for now
-  that block is refused, and its NAK is stray, as before.
+None.
 
 ## Rules that must always hold
 1. I never see a reading from a message whose check character is wrong or missing.
@@ -21,6 +18,8 @@
 9. A CSV reader gets back exactly the meter's characters, each in its right column.
 10. A repeat gives readings only if its own check character is right, and they're its own readings.
 11. Showing repeats changes neither the output nor the exit code of a capture that has none.
+12. A repeat isn't shown under the earlier meter's name if a whole request lies inside the refused
+    block before it.
 
 ## Other rules that a user would notice
 - An identification line is a slash, three letters and any printable text, up to a line end. If a
@@ -63,8 +62,9 @@
 - A repeat takes that line. It's a message of its own, with the next number, at the byte of its STX.
   It's checked like any other, and needn't equal the earlier block, which keeps its own outcome.
 - A NAK right after ETX is the check character, right or wrong, so a repeat needs another after it.
-- A block isn't a repeat if the message before it was refused, and a line inside that message's
-  block reads as a different identification line.
+- A block isn't a repeat if the message before it was refused, and its block may hold another meter,
+  as README.md defines that. Letters after a `(` don't count toward the two. The meter's own line is
+  excused only if it's whole, with its LF, and a request is never excused.
 
 ### CSV
 - The run has one header, even if no row follows, and each line ends with LF. A cell is quoted only
@@ -99,8 +99,7 @@
   `/ABC(1)`. So is a repeat of it, whether or not that check matched. All of these exit with 1.
 - A repeat is refused if the damage that caused it added an STX or ETX to the earlier block, or took
   one away, or took its check character. That is, unless what precedes the NAK still reads as a
-  whole message with a line. It's also refused after a refused block in which an address such as
-  `x/ABC`, or a unit such as `/KVARH` that lost a parenthesis, passes for another meter's line.
+  whole message with a line.
 - If a capture loses everything from inside one meter's block to beyond the next meter's line, the
   two look like one damaged message. A repeat of the second then gets the first one's name.
 - A name can't hold a comma, and its ADDRESS can't hold a slash. `--csv` shows such registers.

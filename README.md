@@ -33,9 +33,17 @@ still reported and the exit code is still 1, and if both were accepted, both are
 
 A repeat follows the earlier message's check character and one NAK, with nothing else between them
 but filler, and may be repeated in turn. Any other block with no line is refused. That includes a
-capture's first, and one after a message that has no line or was cut off before ETX. It also
-includes one after a refused block that seems to hold another meter's line, since either meter may
-have sent it. A damaged reading with a slash, such as `(500*imp/KVARH)`, can pass for such a line.
+capture's first, and one after a message that has no line or was cut off before ETX.
+
+It also includes one after **a refused block that may hold another meter,** since either meter may
+have sent it. That's a block with a whole request in it, or with a slash that may start a name: two
+of the next three bytes are letters, and no `)` comes before the next `(` or the line's end. The
+meter's own line doesn't count. The bytes can't always tell, so this rule has a limit each way:
+- A good repeat is refused if damage parts a slash from its `)`, as in `(500*imp/kWh5`, or if an
+  address has such a slash, as in `x/ABC(1)`.
+- A second meter is missed, and its repeat gets the first one's name, if it has no whole request in
+  the block and its line lost the slash or two of its three letters, or looks like part of a reading,
+  as `/ABC5a)` and `/A(C5` do. The refused block is still reported, and the exit code is 1.
 
 ## For a spreadsheet
 Two options print CSV in place of the tables, with one header for the whole run. A refused message
@@ -86,7 +94,8 @@ Which messages are accepted:
   block that has a line of its own always keeps it.
 - A good repeat gives its own readings, even if the block before it was damaged. That's proved for
   a first repeat, and not for all damage. The repeat can be lost if the earlier message gained or
-  lost an STX or ETX, lost its check character, or now holds text that passes for a meter's line.
+  lost an STX or ETX, lost its check character, or may now hold another meter.
+- A block is never a repeat if the refused block before it holds a whole request.
 
 A good readout or repeat here means an undamaged one with its closing `!`. Those two rules leave out
 a check character of `/` that's followed by a letter or `?`.

@@ -83,7 +83,7 @@ spec fn is_faithful(capture: [u8], block: Block, meter: Identification?, outcome
 }
 
 // The earlier message has a line, an ETX and a byte after that. One NAK then leads to the block.
-// If that message was refused, no other meter's line is inside it.
+// If that message was refused, there's no sign of another meter inside it.
 spec fn is_repeat_of(capture: [u8], earlier: Message, block: Block) -> Bool {
   Block { start, end } = earlier.block
   earlier.meter is some(meter)
@@ -91,7 +91,7 @@ spec fn is_repeat_of(capture: [u8], earlier: Message, block: Block) -> Bool {
     and capture[end] == etx
     and repeats.has_lone_nak(capture, end + 2, block.start)
     and (earlier.outcome is :accepted(_)
-      or not repeats.names_other_meter(capture[start + 1..end], meter.line))
+      or not repeats.hints_at_other_meter(capture[start + 1..end], meter.line))
 }
 
 // A repeat has the earlier message's line. Any other message has the line before its block, if any.
@@ -171,7 +171,7 @@ fn repeated_meter(capture: [u8], earlier: Message, block: Block) -> Identificati
   // If a meter is cut off and the next one's STX is lost, their blocks run together. What's sent
   // again is then the second meter's block, which mustn't be shown under the first one's name.
   if earlier.outcome is :refused(_)
-      and repeats.has_other_meter(capture[start + 1..end], meter.line) {
+      and repeats.may_hold_other_meter(capture[start + 1..end], meter.line) {
     return none
   }
 
@@ -323,7 +323,7 @@ pub proof fn good_repeat_is_never_lost(
 ) {
   require framing.is_block(capture, first) and capture.get(first.end) == etx
   require identification.identifies(capture[..first.start], start, end)
-  require not repeats.names_other_meter(capture[first.start + 1..first.end], capture[start..end])
+  require not repeats.hints_at_other_meter(capture[first.start + 1..first.end], capture[start..end])
   require repeats.has_lone_nak(capture, first.end + 2, open)
   require is_good_block(capture, open, close) and grammar.has_closing_mark(capture[open + 1..close])
   require capture[close + 1] != '/'

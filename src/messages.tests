@@ -135,8 +135,8 @@ test "an intact readout is accepted if its meter's name has a closing parenthesi
 }
 
 // One meter is cut off, and the next one's STX is lost or damaged, so their blocks run together.
-fn run_together(size: Int, next_meter: Str) -> List<u8> {
-  opening = each("{next_meter}\r\n", "/?!\r\n{next_meter}\r\n\u{6}050\r\n")
+fn run_together(size: Int, next_meter: Str, has_request: Bool) -> List<u8> {
+  opening = if has_request { "/?!\r\n{next_meter}\r\n\u{6}050\r\n" } else { "{next_meter}\r\n" }
   block = data_block("2.8.0(007)\r\n!\r\n").replace([0x02], each("", "B", "\0"))
   concat([first()[..size], opening, block])
 }
@@ -144,7 +144,7 @@ fn run_together(size: Int, next_meter: Str) -> List<u8> {
 test "a repeat isn't credited to a meter that was cut off before another began" {
   size = each(first_meter.size + 3..first().size - 1)
   again = repeat_of("2.8.0(007)\r\n!\r\n")
-  capture = concat([run_together(size, second_meter), again, again])
+  capture = concat([run_together(size, second_meter, each(false, true)), again, again])
   expect refusals(capture) is [_, :no_identification, :no_identification]
 }
 
@@ -153,6 +153,9 @@ fn is_ever_shown_after(opening: [u8]) -> Bool {
   data = "2.8.0(007)\r\n!\r\n"
   for size in first_meter.size + 3..first().size - 1 {
     capture = concat([first()[..size], opening, data_block(data)[1..], repeat_of(data)])
+
+    // By chance, the two may make one well-formed block that passes its check, as with C.3(/?!).
+    if decode(capture)[0].outcome is :accepted(_) { continue }
     if not accepted_meters(capture).is_empty() { return true }
   }
 
@@ -164,7 +167,12 @@ test "the next meter is noticed if any one byte after its slash is lost or chang
   line = "{each("/LGZ4ZMD", "/abc5", "/KAM MC", "/ABC", "/ISK5MT174-1", "/ABC5 1/2 (v3)")}\r\n"
   at = each(1..line.size)
   for arrived in ["", "\0", "\u{7f}", "x", "7", " ", "/", "\r", "\n"] {
-    expect not is_ever_shown_after(concat([line[..at], arrived, line[at + 1..]]))
+    damaged = concat([line[..at], arrived, line[at + 1..]])
+
+    // It's missed if it's now the first meter's line, or ends as the reading C.1.6/FDF5) does.
+    is_disguised =
+      damaged.starts_with("{first_meter}\n") or (line[at] == '(' and arrived is not "\r" | "\n")
+    expect is_ever_shown_after(damaged) == is_disguised
   }
 }
 
@@ -174,9 +182,11 @@ test "the next meter is noticed by its request, whatever is left of its line" {
   expect not is_ever_shown_after(concat([request, line[each(0..=line.size)..]]))
 }
 
-test "a repeat is shown if the meter that began again is the same one" {
-  capture = run_together(20, first_meter) + repeat_of(first_data)
-  expect accepted_meters(capture) == ["/ISK5MT174"]
+test "a repeat is shown if the meter that began again is the same one, unless it had a request" {
+  again = repeat_of(first_data)
+  expect accepted_meters(run_together(20, first_meter, has_request: false) + again)
+    == ["/ISK5MT174"]
+  expect accepted_meters(run_together(20, first_meter, has_request: true) + again) == []
 }
 
 test "an accepted block's repeat is shown, even if an address looks like a meter" {
@@ -185,14 +195,23 @@ test "an accepted block's repeat is shown, even if an address looks like a meter
     == ["/ISK5MT174", "/ISK5MT174"]
 }
 
-test "a repeat makes up for any one changed byte of data, unless that's now STX or ETX" {
+test "a repeat makes up for one changed byte of data, unless it's STX or ETX or leaves a doubt" {
   at = each(first_meter.size + 3..first().size - 2)
   for flipped in 1..256 {
     var damaged = first()
     damaged[at] ^= u8(flipped)
     if damaged[at] is 0x02 | 0x03 { continue }
 
-    expect accepted_meters(damaged + repeat_of(first_data)) == ["/ISK5MT174"]
+    // If the damage parts /kWh from its closing parenthesis, that may be a meter, as /abc5 is.
+    is_doubtful = match at - try first().find_bytes("/kWh)") {
+      1 | 2 => damaged[at] is '\r' | '\n'
+      3 => damaged[at] is '\r' | '\n' | '('
+      4 => true
+      else => false
+    }
+
+    expect accepted_meters(damaged + repeat_of(first_data))
+      == if is_doubtful { [] } else { ["/ISK5MT174"] }
   }
 }
 

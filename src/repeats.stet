@@ -1,5 +1,6 @@
 // Recognizes the reader's NAK, after which a meter sends its block again without its line.
 import ./identification { filler, is_filler }
+import ./strays
 
 const nak: u8 = 0x15
 
@@ -20,42 +21,55 @@ pub fn asks_again(capture: [u8], start: Size, end: Size) -> Bool {
   capture.get(asked) == nak and asked < end <= capture.skip(asked + 1, filler)
 }
 
-// Some line of the data, taken by itself, is an identification line other than `meter`.
-pub spec fn names_other_meter(data: [u8], meter: [u8]) -> Bool {
-  any start in 0..data.size {
-    any end in start + 1..=data.size {
-      is_whole_line(data, start, end)
-        and identification.find(data[start..end]) is some(other)
-        and other.line != meter
-    }
+// The data holds a request, or what may be the identification line of a meter other than `meter`.
+pub spec fn hints_at_other_meter(data: [u8], meter: [u8]) -> Bool {
+  any slash in 0..data.size {
+    (any end in 0..=data.size { strays.is_request(data, slash, end) })
+      or (data[slash] == '/'
+        and may_name_maker(data[slash + 1..])
+        and not ends_as_reading(data, slash)
+        and not starts_with_line(data[slash..], meter))
   }
 }
 
-spec fn is_whole_line(data: [u8], start: Int, end: Int) -> Bool {
-  0 <= start < end <= data.size
-    and (start == 0 or data[start - 1] == '\n')
-    and (every at in start..end - 1 { data[at] != '\n' })
-    and data[end - 1] == '\n'
+// From `from` on, a closing parenthesis comes before any opening one, and before the line's end.
+spec fn ends_as_reading(data: [u8], from: Int) -> Bool {
+  from >= 0 and any close in from..data.size {
+    data[close] == ')' and every at in from..close { data[at] is not '(' | '\r' | '\n' }
+  }
 }
 
-// Takes the bytes between STX and ETX, and the identification line that came before them.
-pub fn has_other_meter(data: [u8], meter: [u8]) -> Bool {
-  claim result == names_other_meter(data, meter)
+// Takes the bytes between a refused block's STX and ETX, and the line that came before them. It
+// doesn't look for a whole line, since the damage that took an STX may have hit the line as well.
+pub fn may_hold_other_meter(data: [u8], meter: [u8]) -> Bool {
+  claim result == hints_at_other_meter(data, meter)
 
-  var start = 0
-  for at, byte in data {
-    invariant 0 <= start <= at and (start == 0 or data[start - 1] == '\n')
-    invariant every other in start..at { data[other] != '\n' }
+  var is_closed = false
+  for at, byte in reverse data {
+    invariant is_closed == ends_as_reading(data, at)
 
-    if byte != '\n' { continue }
-    if identification.find(data[start..at + 1]) is some(other) and other.line != meter {
+    if byte is '(' | ')' | '\r' | '\n' { is_closed = byte == ')' }
+    if byte != '/' { continue }
+    if strays.find_request_end(data, at) is not none { return true }
+
+    // A slash in a reading, as in (500*imp/KVARH), has a closing parenthesis after it.
+    if not is_closed
+        and may_name_maker(data[at + 1..])
+        and not starts_with_line(data[at..], meter) {
       return true
     }
-
-    start = at + 1
   }
 
   false
+}
+
+// A maker has three letters, and one of them may be damaged. Those of a value don't count.
+fn may_name_maker(after_slash: [u8]) -> Bool {
+  after_slash.first_items(3).cut('(').0.count(byte => byte.is_letter()) >= 2
+}
+
+fn starts_with_line(bytes: [u8], line: [u8]) -> Bool {
+  bytes.starts_with(line) and bytes[line.size..bytes.skip(line.size, filler)].has('\n')
 }
 
 test "only one NAK, with any filler around it, asks for a block again" {
@@ -64,4 +78,12 @@ test "only one NAK, with any filler around it, asks for a block again" {
   middle = each("\u{15}", "", "\u{15}\u{15}", "\u{15} \u{15}", "x\u{15}", "\u{15}/?!", "\u{6}")
   gap = "{before}{middle}{after}"
   expect asks_again("x{gap}\u{2}", 1, 1 + gap.size) == (middle == "\u{15}")
+}
+
+test "a request or a name may be another meter, unless it's a reading or the meter's own line" {
+  doubtful =
+    each("/?!", "(/?1!)", "/ABC5\r)", "/ABC51.8.0(7)", "/A\0C5", "/AB", "/LGZ4Z\r", "/LGZ4(")
+  harmless = each("", "/LGZ4\r\n", "/LGZ4  \n", "1/8.0(7)", "F/F(AB)", "/ABC5)", "(\0/JAN\0)")
+  expect may_hold_other_meter("{harmless}{doubtful}\n{harmless}", "/LGZ4")
+  expect not may_hold_other_meter("{harmless}{harmless}", "/LGZ4")
 }
