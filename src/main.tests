@@ -531,3 +531,35 @@ test "a damaged reading with a slash doesn't lose its repeat" with scenarios {
     expect outcome.stderr.count("refused: the check character is") == 3
   })
 }
+
+const missing_mark = "refused: the closing ! is missing"
+
+test "half a readout isn't shown, even if it passes its check" with scenarios {
+  with_tool(
+    () => expect_problem(
+      "/LGZ4ZMD\r\n\u{2}F.F(05)\r\n\u{3}.",
+      "message 1 at byte 0 from /LGZ4ZMD: {missing_mark}",
+    )
+  )
+}
+
+test "a good repeat of a block with no closing ! is shown" with scenarios {
+  capture = readout("/LGZ4ZMD", "F.F(05)\r\n")
+    + repeat_of("F.F(05)\r\nC.1.0(0042)\r\n{seven_kwh}")
+    + readout("/ISK5MT174", "0.0.0(0815)\r\n1.8.0(007.0*kWh)\r\n")
+  with_tool(() => {
+    expect run_command("--csv", input: capture) == CommandResult {
+      exit_code: 1,
+      stdout: lines([
+        values_header,
+        "standard input,2,/LGZ4ZMD,F.F,1,05,",
+        "standard input,2,/LGZ4ZMD,C.1.0,1,0042,",
+        "standard input,2,/LGZ4ZMD,1.8.0,1,7,kWh",
+      ]),
+      stderr: problems("standard input", [
+        "message 1 at byte 0 from /LGZ4ZMD: {missing_mark}",
+        "message 3 at byte 65 from /ISK5MT174: {missing_mark}",
+      ]),
+    }
+  })
+}
