@@ -110,6 +110,14 @@ pub fn decode(capture: [u8]) -> List<Message> {
       and is_faithful(capture, message.block, message.meter, message.outcome)
   }
 
+  // No readings come from a block that lacks its closing ! or its right check character.
+  claim every message in result {
+    if message.outcome is :accepted(_) {
+      passes_check(capture, message.block)
+        and grammar.has_closing_mark(capture[message.block.start + 1..message.block.end])
+    }
+  }
+
   claim every i, message in result { is_attributed(capture, result.get(i - 1), message) }
 
   claim every message in result {

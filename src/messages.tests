@@ -104,7 +104,9 @@ test "a control byte that's added to a block, or replaces a byte, never cuts a t
   control: u8 = each(0x02, 0x03)
   replaced = each(0, 1)
   for at in first_meter.size + 3..sent.size - 2 {
-    for message in decode(concat([sent[..at], [control], sent[at + replaced..]])) {
+    // The reader may stop listening once it has what looks like a check character.
+    damaged = concat([sent[..at], [control], sent[at + replaced..]])
+    for message in decode(damaged) + decode(damaged[..at + 2]) {
       if message.outcome is :accepted(readings) { expect readings.size == 4 }
     }
   }
