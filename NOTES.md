@@ -4,7 +4,7 @@
 None.
 
 ## Rules that must always hold
-1. I never see a reading from a message whose check character is wrong or missing.
+1. I never see a reading from a block that lacks its closing `!` or its right check character.
 2. I never lose a good message because of what came before it, whether that's a check character
    that looks like a control byte or a message that was cut off.
 3. Every value has exactly the characters that the meter sent, with its zeros and its point.
@@ -31,8 +31,6 @@ None.
   says which meter sent it. The one exception is a repeat, below.
 - One unreadable line costs the whole readout. An exclusive-or misses some damage, such as an added
   NUL, so a block that doesn't parse isn't trusted in part.
-- A block with no closing `!` is accepted unless what follows reads as the rest of it, up to a
-  second ETX. The first ETX may then be damage.
 - All eight bits of a byte count, and no parity bit is stripped. So a capture of a 7E1 line that was
   made as 8N1 gives only errors.
 - A slash after ETX that starts a whole request or the next block's identification line belongs to
@@ -87,8 +85,6 @@ None.
   alone, of any length, and may start with zeros. The header has each name as it was typed.
 
 ### Limits
-- An intact block with no `!` is refused if the next message lost its start. A false ETX is missed
-  if the rest of its block is damaged or cut off too.
 - An intact message whose check character is a slash is refused if the next message lost its slash.
 - `/kWh` after `C.3(500*imp` could be a unit or a meter, so rules 2 and 5 can't both hold for every
   name. Inside an open parenthesis, a meter called `/abc5`, `/ABC:1` or `/ABC5a)` is refused, though

@@ -17,6 +17,9 @@ A blank cell means that the meter sent nothing there, so a register's later valu
 Refused messages and stray bytes are reported on standard error, with offsets that count from 0, and
 decoding goes on. Each capture is read to its end, into memory, before any of it is printed.
 
+A block without its closing `!` is always refused, even if its check character is right, since it
+may be half of a readout. So **a meter that never sends `!` can't be read.**
+
 | Exit code | Meaning |
 |-|-|
 | 0 | Everything was decoded. |
@@ -80,10 +83,9 @@ identification line. NOTES.md gives the exact forms of lines, readings and reque
 
 Which messages are accepted:
 - Every STX that doesn't directly follow an ETX starts exactly one message, whatever came before it.
-- A message is accepted if it has a meter's line, a well-formed block, ETX and the right check
-  character, and is otherwise refused. There are two exceptions, both refused: a check character of
-  `/` that starts a request or the next meter's line, and a block with no closing `!` whose data
-  seems to go on after its ETX.
+- A message is accepted if it has a meter's line, a well-formed block with its closing `!`, ETX and
+  the right check character, and is otherwise refused. There's one exception, which is refused: a
+  check character of `/` that starts a request or the next meter's line.
 - A message with one byte of its block changed is refused, unless a byte after its last reading
   became ETX, which costs no reading. If a byte became STX, it's only tested that the rest of the
   block gives no table, and NOTES.md has an exception.

@@ -38,15 +38,6 @@ pub spec fn has_closing_mark(block: [u8]) -> Bool {
   }
 }
 
-// The bytes are the end of some well-formed block, from inside or outside a pair of parentheses.
-pub spec fn is_tail(bytes: [u8]) -> Bool {
-  is_well_formed(bytes) or any close in 0..bytes.size {
-    (every at in 0..close { bytes[at] is ' '..='~' and bytes[at] is not '(' | ')' })
-      and bytes[close] == ')'
-      and is_well_formed(bytes[close + 1..])
-  }
-}
-
 // A run of bytes that each keep the place ends in that place.
 pub proof fn stays(block: [u8], from: Int, to: Int, place: Place) {
   require 0 <= from <= to <= block.size
@@ -69,36 +60,6 @@ pub proof fn has_no_control_byte(block: [u8]) {
   prove every at in 0..block.size { block[at] is ' '..='~' | '\r' | '\n' } by {
     stays_broken(block, at + 1)
   }
-}
-
-// A block can be cut anywhere, and what's left is a tail.
-pub proof fn leaves_tail(block: [u8], from: Int) {
-  require is_well_formed(block) and 0 <= from <= block.size
-  claim is_tail(block[from..])
-
-  stays_broken(block, from)
-  if place_at(block, from) is :in_parentheses {
-    size = block[from..].find_where(byte => byte is not ' '..='~' or byte is '(' | ')')
-      else block.size - from
-    stays(block, from, from + size, :in_parentheses)
-    keeps_step(block, from + size + 1, block.size - from - size - 1)
-  } else {
-    keeps_step(block, from, block.size - from)
-  }
-}
-
-// A reader that starts outside the parentheses falls into step with one that read the whole block.
-proof fn keeps_step(block: [u8], from: Int, size: Int) {
-  require 0 <= from <= from + size <= block.size
-  require place_at(block, from) is :between_readings | :in_address | :after_end
-
-  spec early = place_at(block, from + size)
-  spec late = place_at(block[from..], size)
-  claim early is :broken
-    or early == late
-    or (late is :between_readings and early is :in_address | :after_end)
-
-  if size > 0 { keeps_step(block, from, size - 1) }
 }
 
 // If the first `size` bytes are a block with its closing !, no reading comes after them.

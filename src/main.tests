@@ -65,7 +65,7 @@ test "a block that a false ETX cut short is refused, and its rest is stray" with
     expect run_command("in") == CommandResult {
       exit_code: 1,
       stderr: "readout: in: message 1 at byte 0 from /ISK5: refused: "
-        + "there's no closing !, and the data goes on after ETX\n"
+        + "the closing ! is missing\n"
         + "readout: in: at byte 14: skipped 6 bytes outside any message\n",
     }
   })

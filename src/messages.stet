@@ -14,7 +14,7 @@ pub type Refusal =
   | unverified(CheckFailure)
   | no_identification
   | malformed(Malformed)  // Its offset counts from the byte after STX.
-  | false_etx
+  | no_closing_mark
 
 pub type CheckFailure = no_etx | no_check_character | mismatch(sent: u8, computed: u8)
 
@@ -50,24 +50,13 @@ spec fn passes_check(capture: [u8], block: Block) -> Bool {
     and not opens_message(capture, block.end + 1)
 }
 
-// The block has no closing !, and what follows its ETX reads as the rest of it, up to another ETX.
-spec fn is_continued(capture: [u8], block: Block) -> Bool {
-  0 <= block.start < block.end < capture.size
-    and not grammar.has_closing_mark(capture[block.start + 1..block.end])
-    and any close in block.end + 2..capture.size {
-      capture[close] == etx
-        and (every at in block.end + 1..close { capture[at] != stx and capture[at] != etx })
-        and grammar.is_tail(capture[block.end + 1..close])
-    }
-}
-
 spec fn is_faithful(capture: [u8], block: Block, meter: Identification?, outcome: Outcome) -> Bool {
   match outcome {
     :accepted(readings) => passes_check(capture, block)
       and meter is not none
       and is_well_formed(capture[block.start + 1..block.end])
       and registers.are_readings_of(capture[block.start + 1..block.end], readings)
-      and not is_continued(capture, block)
+      and grammar.has_closing_mark(capture[block.start + 1..block.end])
     :refused(:unverified(:no_etx)) => capture.get(block.end) != etx
     :refused(:unverified(:no_check_character)) => capture.get(block.end) == etx
       and (block.end + 1 == capture.size or opens_message(capture, block.end + 1))
@@ -78,7 +67,10 @@ spec fn is_faithful(capture: [u8], block: Block, meter: Identification?, outcome
     :refused(:no_identification) => passes_check(capture, block) and meter is none
     :refused(:malformed(_)) =>
       passes_check(capture, block) and not is_well_formed(capture[block.start + 1..block.end])
-    :refused(:false_etx) => passes_check(capture, block) and is_continued(capture, block)
+    :refused(:no_closing_mark) => passes_check(capture, block)
+      and meter is not none
+      and is_well_formed(capture[block.start + 1..block.end])
+      and not grammar.has_closing_mark(capture[block.start + 1..block.end])
   }
 }
 
@@ -193,11 +185,16 @@ fn decode_block(capture: [u8], block: Block, meter: Identification?) -> Outcome 
   if check_failure(capture, block) is some(failure) { return :refused(:unverified(failure)) }
   if meter is none { return :refused(:no_identification) }
 
-  readings = registers.parse(capture[block.start + 1..block.end]) catch malformed {
-    return :refused(:malformed(malformed))
-  }
+  data = capture[block.start + 1..block.end]
+  readings = registers.parse(data) catch malformed { return :refused(:malformed(malformed)) }
 
-  if goes_on_after_etx(capture, block) { :refused(:false_etx) } else { :accepted(readings) }
+  // Damage can put an ETX in the middle of a block, and the next byte may happen to pass for the
+  // check character. Only the closing ! shows that the block is whole.
+  if registers.ends_with_closing_mark(data) {
+    :accepted(readings)
+  } else {
+    :refused(:no_closing_mark)
+  }
 }
 
 fn check_failure(capture: [u8], block: Block) -> CheckFailure? {
@@ -223,19 +220,6 @@ fn starts_next_message(capture: [u8], at: Size) -> Bool {
 
   opening = framing.find_delimiter(capture, at)
   capture.get(opening) == stx and identification.find(capture[..opening])?.start == at
-}
-
-// Damage can put an ETX in the middle of a block, and the data byte after it may happen to pass for
-// the check character. A block that has its closing ! can't have been cut short in that way.
-fn goes_on_after_etx(capture: [u8], block: Block) -> Bool {
-  require block.start < block.end < capture.size
-  claim result == is_continued(capture, block)
-
-  if registers.ends_with_closing_mark(capture[block.start + 1..block.end]) { return false }
-
-  close = framing.find_delimiter(capture, block.end)
-  rest = capture[block.end + 1..close]
-  capture.get(close) == etx and not rest.is_empty() and registers.could_end_block(rest)
 }
 
 // A block and its right check character, with STX at `open` and ETX at `close`.
@@ -388,12 +372,6 @@ pub proof fn changed_byte_is_caught(sent: [u8], capture: [u8], open: Size, close
 
     if grammar.has_closing_mark(capture[open + 1..at]) {
       if is_well_formed(capture[open + 1..at]) { grammar.mark_is_last(data, at - open - 1) }
-    } else if at + 1 < close {
-      grammar.leaves_tail(data, at - open)
-      prove capture[at + 1..close] == data[at - open..]
-
-      // The real ETX ends that tail, so the block is refused.
-      prove is_continued(capture, block)
     }
   } else {
     framing.xor_shows_change(sent[open + 1..close + 1], capture[open + 1..close + 1], at - open - 1)

@@ -116,15 +116,20 @@ fn unclosed(check: u8) -> List<u8> { readout(first_meter, reading_with_xor(check
 
 test "a block with no closing ! is refused if the rest of a block follows it" {
   rest = each("1.0(4711)\r\n!\r\n", "02.5*kW)\r\n")
-  expect refusals(concat([unclosed('1'), rest, [0x03, 'x']])) == [:false_etx]
+  expect refusals(concat([unclosed('1'), rest, [0x03, 'x']])) == [:no_closing_mark]
 }
 
-test "a block with no closing ! is accepted if anything else follows it" {
+test "a block with no closing ! is refused if anything else follows it, and loses no other" {
   sign_off = concat([[0x01], "B0", [0x03], "q"])
   lost_stx = second().replace([0x02], "")
   after = each(concat([""]), concat(["1.0(4711)\r\n"]), sign_off, lost_stx)
-  expect accepted_meters(concat([unclosed(u8(each(0..128))), after, second()]))
-    == ["/ISK5MT174", "/LGZ4ZMD"]
+  capture = concat([unclosed(u8(each(0..128))), after, second()])
+  expect refusals(capture) == [:no_closing_mark] and accepted_meters(capture) == ["/LGZ4ZMD"]
+}
+
+test "only a ! after the last reading closes a block" {
+  expect refusals(readout(first_meter, each("", "\r\n", "C.9(hi!)", "C.9(!)\r\n")))
+    == [:no_closing_mark]
 }
 
 test "a block with its closing ! is accepted even if the rest of a block follows it" {

@@ -107,18 +107,6 @@ pub fn ends_with_closing_mark(block: [u8]) -> Bool {
   block.trim_end_chars(separators).last() == '!'
 }
 
-// Whether the bytes could be the end of a block. They may start in the middle of a reading.
-pub fn could_end_block(bytes: [u8]) -> Bool {
-  claim result == grammar.is_tail(bytes)
-
-  close = bytes.skip(0, value_bytes)
-  start = if bytes.get(close) == ')' { close + 1 } else { 0 }
-  prove every n in 0..=close { place_at(bytes, n) is not :in_parentheses }
-  proof grammar.stays_broken(bytes, close + 1)
-  _ = parse(bytes[start..]) catch _ { return false }
-  true
-}
-
 fn parse_reading(block: [u8], start: Size) -> Reading {
   proved require start < block.size and not separators.has(block[start]) and block[start] != '!'
   proved require place_at(block, start) is :between_readings

@@ -214,7 +214,7 @@ fn explain(refusal: Refusal, data_start: Int) -> Text {
     :unverified(:mismatch(sent, computed)) =>
       "the check character is 0x{sent.hex(2)}, but the data gives 0x{computed.hex(2)}"
     :no_identification => "no identification line"
-    :false_etx => "there's no closing !, and the data goes on after ETX"
+    :no_closing_mark => "the closing ! is missing"
     :malformed(malformed) => "byte {data_start + malformed.at}: {malformed.mistake.message}"
   }
 }

@@ -175,7 +175,7 @@ test "every cell is printed whole, under its own heading" (registers: List<Cells
   }
 
   [:table(_, table)] =
-    arrange(describe(readout("/ABC5", data)), :tables) else panic("expected one table")
+    arrange(describe(readout("/ABC5", "{data}!")), :tables) else panic("expected one table")
   expect table == expected
 }
 
@@ -200,7 +200,7 @@ type Shape { name: Length, address: Length, value: Length, unit: Length, short_r
 
 test "what's printed grows in step with the capture, whatever its shape" (shape: Shape) {
   long = "{"a".repeat(shape.address)}({"7".repeat(shape.value)}*{"V".repeat(shape.unit)})"
-  capture = readout("/ABC5{"x".repeat(shape.name)}", long + "(*V)".repeat(shape.short_rows))
+  capture = readout("/ABC5{"x".repeat(shape.name)}", "{long}{"(*V)".repeat(shape.short_rows)}!")
   [:table(heading, table)] = arrange(describe(capture), :tables) else panic("expected one table")
   expect heading.size + table.size <= 100 * capture.size
 }

@@ -69,7 +69,7 @@ expect_result "many lost check characters" "1 0 131072"
 { printf '\002C.3('; repeat '/kWh' 20; printf '\r\n\002!\r\n\003%%'; } > in
 expect_result "a long unit that was cut off" "1 0 2"
 
-# No block has a closing !, so each makes the decoder look ahead for the rest of it.
+# Each block is refused for having no closing !, and the rest of it is stray.
 repeat '/ABC5\r\n\002a(1)\003R(2)\003x' 17 > in
 expect_result "many false ETXs" "1 0 262144"
 
