@@ -20,6 +20,8 @@ None.
 11. Showing repeats changes neither the output nor the exit code of a capture that has none.
 12. A repeat isn't shown under the earlier meter's name if a whole request lies inside the refused
     block before it.
+13. Noise that's allowed before STX changes no reading and no meter's name, and I'm always told of
+    it.
 
 ## Other rules that a user would notice
 - An identification line is a slash, three letters and any printable text, up to a line end. If a
@@ -36,8 +38,11 @@ None.
 - A slash after ETX that starts a whole request or the next block's identification line belongs to
   the next message. The first is refused as having no check character, even if a slash would be
   right. Any other byte after ETX is taken as the check character.
-- Between that line and STX there may be one acknowledgement (ACK and three letters or digits) and
-  filler (NUL, CR, LF and spaces). Anything else there leaves the block with no identification.
+- An acknowledgement is ACK and three letters or digits, and filler is NUL, CR, LF and spaces. Each
+  byte of a damaged acknowledgement that isn't filler counts as noise.
+- A meter's line ends at its LF, and only filler may lie between its text and that LF.
+- A message's noise before STX gets one report, ahead of the message, even if that's refused. It
+  gives the offset of the first such byte, and how many there are.
 - Requests (`/?!` and `/?ADDRESS!`), filler and the NAK before a repeat are skipped silently. Any
   other bytes between messages are reported as stray, including programming mode's commands and
   sign-off.
@@ -90,9 +95,12 @@ None.
   name. Inside an open parenthesis, a meter called `/abc5`, `/ABC:1` or `/ABC5a)` is refused, though
   the standard allows the last two, and a unit such as `/KVARH` passes for a meter.
 - A slash and three letters in a name or an address, where the standard bans them, can start a line.
-  So `/ABC5Meter/Rev1` is shown as `/Rev1`, after stray bytes. If a byte after the line `x/ABC(1)`
-  is damaged into STX, and the check happens to match, the rest of the block is shown as from
-  `/ABC(1)`. So is a repeat of it, whether or not that check matched. All of these exit with 1.
+  So `/ABC5Meter/Rev1` is shown as `/Rev1`, after stray bytes. If one of the first bytes after the
+  line `x/ABC(1)` is damaged into STX, and the check happens to match, the rest of the block is
+  shown as from `/ABC(1)`. So is a repeat of it, whether or not that check matched. All of these
+  exit with 1.
+- If a meter sends only its line, and so little is left of the next meter's that it passes for
+  noise, the second one's readings get the first one's name. The noise is reported.
 - A repeat is refused if the damage that caused it added an STX or ETX to the earlier block, or took
   one away, or took its check character. That is, unless what precedes the NAK still reads as a
   whole message with a line.

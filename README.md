@@ -27,6 +27,13 @@ may be half of a readout. So **a meter that never sends `!` can't be read.**
 | 2 | A file couldn't be read, or the command line was wrong. |
 | 3 | The output couldn't be written. |
 
+## Noise before STX
+The speed changes between a meter's line and its STX, so noise is likely there. Filler (NUL, CR, LF
+and spaces) and any number of whole acknowledgements are skipped silently. Up to four other bytes
+may lie among them, if at most two are letters and none is a slash, STX, ETX or NAK. The message
+keeps its line and may be repeated, but those bytes are reported as stray, so the exit code is 1.
+Anything more leaves the block with no line, and it's refused.
+
 ## Repeats
 When a readout arrives damaged, the reader sends NAK (0x15), and the meter sends its block again
 without its identification line. **Such repeats are shown,** in tables and in CSV, under the line of
@@ -124,8 +131,9 @@ What's reported:
 - No byte is passed over silently, except filler, requests and the NAK before a repeat. Every other
   byte is in an accepted message, or is covered by a reported problem. No byte is in two messages,
   unless the first was cut off before ETX.
-- There are no false alarms. If a capture has only accepted messages and those silent bytes, only a
-  picked name can be a problem.
+- Noise between a message's line and its STX is always reported, as a problem of its own.
+- There are no false alarms. If a capture has only accepted messages with no such noise, and those
+  silent bytes, only a picked name can be a problem.
 - Unless output is lost, standard output has only the tables or the CSV, and each problem is
   reported once on standard error. A capture's exit code is 1 if it has a problem, 2 if it can't be
   read, and otherwise 0. The command exits with the highest of its captures' codes.

@@ -1,36 +1,25 @@
 // Finds the line with which a meter names itself, such as /ISK5MT174-0001.
 import ./framing { etx }
+import ./noise { filler, is_filler }
 
-const ack: u8 = 0x06
-const acknowledgement_size = 4
-
-// Line ends, and what an idle line leaves in a capture.
-pub const filler = ascii_set_where(c => c is 0 | '\r' | '\n' | ' ')
+const printable = ascii_set_where(c => c is ' '..='~')
 
 // `start` is the offset of the line's slash.
 pub data Identification { start: Size, line: [u8] }
 
-pub spec fn is_filler(byte: u8) -> Bool { byte is 0 | '\r' | '\n' | ' ' }
+// The offset after the line's text.
+pub fn Identification.end(self) -> Int { @start + @line.size }
 
-spec fn is_idle(bytes: [u8], from: Int, to: Int) -> Bool {
-  0 <= from <= to <= bytes.size and every at in from..to { is_filler(bytes[at]) }
-}
-
-// From `from` on, there's nothing but an acknowledgement and filler.
-spec fn is_acknowledged(before: [u8], from: Int) -> Bool {
-  from >= 0
-    and is_idle(before, from + 4, before.size)
-    and before[from] == 0x06
-    and every at in from + 1..from + 4 { before[at] is '0'..='9' | 'A'..='Z' | 'a'..='z' }
-}
-
-// The text ends at `end`. Then come filler with a line feed in it, and at most an acknowledgement.
+// The text ends at `end`, and filler leads from there to a line feed. Nothing after it is a slash,
+// STX, ETX or NAK, and any noise is slight.
 spec fn ends_last_line(before: [u8], end: Int) -> Bool {
-  0 < end < before.size and not is_filler(before[end - 1]) and any next in end..=before.size {
-    is_idle(before, end, next)
-      and (any at in end..next { before[at] == '\n' })
-      and (next == before.size or is_acknowledged(before, next))
-  }
+  0 < end < before.size
+    and not is_filler(before[end - 1])
+    and (any feed in end..before.size {
+      before[feed] == '\n' and every at in end..feed { is_filler(before[at]) }
+    })
+    and (every at in end..before.size { before[at] is not '/' | 0x02 | 0x03 | 0x15 })
+    and noise.is_slight(before[end..])
 }
 
 // The next parenthesis on the line is a closing one.
@@ -127,33 +116,25 @@ pub fn find(before: [u8]) -> Identification? {
   none
 }
 
+// Noise can't be a slash, so the line is the text that has the last one.
 fn find_line_end(before: [u8]) -> Size? {
   claim if result is some(end) { ends_last_line(before, end) }
-  claim every end in 4..before.size {
-    if ends_last_line(before, end) and (every at in end - 4..end { before[at] != ack }) {
-      result == end
+  claim every end in 0..before.size {
+    every start in 0..end {
+      if ends_last_line(before, end)
+          and before[start] == '/'
+          and (every at in start..end { before[at] is ' '..='~' }) {
+        result == end
+      }
     }
   }
 
-  head = without_acknowledgement(before)
-  end = head.trim_end_chars(filler).size
-  if end > 0 and head[end..].has('\n') { end } else { none }
-}
+  slash = try before.find_last_where(byte => byte is '/' | framing.stx | framing.etx | framing.nak)
+  if before[slash] != '/' { return none }
 
-// A capture of both directions has the reader's answer, such as ACK 050, before the data block.
-fn without_acknowledgement(before: [u8]) -> [u8] {
-  trimmed = before.trim_end_chars(filler)
-  if is_acknowledgement(trimmed.last_items(acknowledgement_size)) {
-    before[..trimmed.size - acknowledgement_size]
-  } else {
-    before
-  }
-}
-
-fn is_acknowledgement(bytes: [u8]) -> Bool {
-  bytes.size == acknowledgement_size
-    and bytes[0] == ack
-    and bytes[1..].all(byte => byte.is_digit() or byte.is_letter())
+  end = before[..before.skip(slash, printable)].trim_end_chars(filler).size
+  is_ended = before[end..before.skip(end, filler)].has('\n')
+  if is_ended and noise.measure(before[end..]).is_slight() { end } else { none }
 }
 
 // A slash and the maker's three letters.

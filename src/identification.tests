@@ -18,8 +18,8 @@ test "a line that was cut off may come before the slash" {
 }
 
 test "an acknowledgement and filler may come after the line" {
-  expect found(concat(["/?!\r\n/ISK5MT\r\n", [ack], "050\r\n"])) == "/ISK5MT"
-  expect found(concat(["/ISK5MT\n", [0, ack], "000\r\n", [0, 0]])) == "/ISK5MT"
+  expect found(concat(["/?!\r\n/ISK5MT\r\n", [0x06], "050\r\n"])) == "/ISK5MT"
+  expect found(concat(["/ISK5MT\n", [0, 0x06], "000\r\n", [0, 0]])) == "/ISK5MT"
 }
 
 test "nothing else passes for an identification line" {

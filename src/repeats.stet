@@ -1,8 +1,7 @@
 // Recognizes the reader's NAK, after which a meter sends its block again without its line.
-import ./identification { filler, is_filler }
+import ./framing { nak }
+import ./noise { filler, is_filler }
 import ./strays
-
-const nak: u8 = 0x15
 
 // From `start` up to `end`, there's one NAK, and otherwise only filler.
 pub spec fn has_lone_nak(bytes: [u8], start: Int, end: Int) -> Bool {

@@ -1,6 +1,7 @@
 // Says what a capture holds: its accepted readouts, and a line for each problem.
 import ./framing { etx }
 import ./messages { Message, Refusal }
+import ./noise
 import ./registers { Reading }
 import ./repeats
 import ./strays
@@ -90,11 +91,43 @@ spec fn are_refusals_reported(items: [Item], decoded: [Message]) -> Bool {
   }
 }
 
-// The capture has readouts, all of them accepted, and nothing else but filler, requests and the NAK
-// before each repeat.
+// The byte at `at` is noise between the message's own line and its STX.
+spec fn is_noise_in(capture: [u8], message: Message, at: Int) -> Bool {
+  not message.is_repeat
+    and message.meter is some(meter)
+    and meter.start + meter.line.size <= at < message.block.start <= capture.size
+    and noise.is_noise(
+      capture[meter.start + meter.line.size..message.block.start],
+      at - meter.start - meter.line.size,
+    )
+}
+
+// The item is a problem of its own, which lies inside the message and covers all of its noise.
+spec fn reports_noise(capture: [u8], item: Item, message: Message) -> Bool {
+  item is :problem(about, _) and message.start() < about.start and every at in 0..capture.size {
+    if is_noise_in(capture, message, at) { about.start <= at < about.end <= message.block.start }
+  }
+}
+
+spec fn has_noise(capture: [u8], message: Message) -> Bool {
+  any at in 0..capture.size { is_noise_in(capture, message, at) }
+}
+
+spec fn is_noise_reported(capture: [u8], items: [Item], decoded: [Message]) -> Bool {
+  every message in decoded {
+    if has_noise(capture, message) {
+      any item in items { reports_noise(capture, item, message) }
+    }
+  }
+}
+
+// The capture has readouts, all of them accepted and free of noise, and nothing else but filler,
+// requests and the NAK before each repeat.
 spec fn is_clean(capture: [u8], decoded: [Message]) -> Bool {
   not decoded.is_empty()
-    and (every message in decoded { message.outcome is :accepted(_) })
+    and (every message in decoded {
+      message.outcome is :accepted(_) and not has_noise(capture, message)
+    })
     and every at in 0..capture.size { is_expected(capture, decoded, at) }
 }
 
@@ -102,6 +135,7 @@ pub fn describe(capture: [u8]) -> List<Item> {
   claim are_readouts_of(result, messages.decode(capture))
   claim are_printable(result)
   claim are_refusals_reported(result, messages.decode(capture))
+  claim is_noise_reported(capture, result, messages.decode(capture))
 
   // No byte goes unmentioned, and nor does a capture that has no readout.
   claim every at in 0..capture.size {
@@ -141,6 +175,7 @@ pub fn describe(capture: [u8]) -> List<Item> {
     if not message.is_repeat {
       proof clean_gap(capture, decoded, index, described, message.start())
       if describe_gap(capture, described, message.start()) is some(item) { items.push(item) }
+      if describe_noise(capture, message) is some(item) { items.push(item) }
     }
 
     described = message.end()
@@ -173,6 +208,24 @@ fn describe_gap(capture: [u8], start: Int, end: Int) -> Item? {
   span = Span { start: end - stray.size, end }
   amount = stray.size.with_noun("byte", "bytes")
   :problem(span, "at byte {span.start}: skipped {amount} outside any message")
+}
+
+fn describe_noise(capture: [u8], message: Message) -> Item? {
+  proved require not message.is_repeat and message.block.start <= capture.size
+  proved require if message.meter is some(meter) {
+    meter.start < meter.end() <= message.block.start
+  }
+
+  claim (result is not none) == has_noise(capture, message)
+  claim if result is some(item) { reports_noise(capture, item, message) }
+
+  line_end = (try message.meter).end()
+  found = noise.measure(capture[line_end..message.block.start])
+  if found.bytes == 0 { return none }
+
+  span = Span { start: line_end + found.start, end: line_end + found.end }
+  amount = found.bytes.with_noun("byte", "bytes")
+  :problem(span, "at byte {span.start}: skipped {amount} between a meter's line and STX")
 }
 
 spec fn is_printable(message: Message) -> Bool {

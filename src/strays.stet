@@ -1,6 +1,6 @@
 // Finds bytes between messages that may be the remains of a readout, such as an identification line
 // with no data block, or a block that lost its STX.
-import ./identification { filler, is_filler }
+import ./noise { filler, is_filler }
 
 const device_address_bytes = ascii_set_where(c => c is '0'..='9' | 'A'..='Z' | 'a'..='z' | ' ')
 

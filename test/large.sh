@@ -78,3 +78,12 @@ expect_result "one long value among many short ones" "0 262144 0"
 
 { printf 'C.3('; repeat '/KVARH' 20; printf ')'; repeat '/kWh)' 20; printf '\r\n\002'; } > in
 expect_result "a long line of units, with and without their opening parentheses" "1 0 2"
+
+repeat '/LGZ4\r\n\177\0021.8.0(007.50*kWh)\r\n!\r\n\003\170' 17 > in
+expect_result "many readouts with noise before STX" "1 131072 131072"
+
+{ printf '/LGZ4\r\n'; repeat '\006040\r\n' 20; printf '\002(1*kWh)!\003\154'; } > in
+expect_result "many acknowledgements" "0 1 0"
+
+{ printf '/LGZ4\r\n'; repeat '\177' 22; repeat '\002' 17; } > in
+expect_result "a long burst of noise before many STXs" "1 0 131073"

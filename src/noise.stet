@@ -1,0 +1,80 @@
+// Judges the gap between a meter's line and its STX. The speed changes there, so noise is likely.
+
+const ack: u8 = 0x06
+const max_bytes = 4
+const max_letters = 2  // Three could be the maker of a meter whose line lost its slash.
+
+// Line ends, and what an idle line leaves in a capture.
+pub const filler = ascii_set_where(c => c is 0 | '\r' | '\n' | ' ')
+
+pub spec fn is_filler(byte: u8) -> Bool { byte is 0 | '\r' | '\n' | ' ' }
+
+// A capture of both directions has the reader's answer, such as ACK 050, before the data block.
+spec fn is_acknowledgement(gap: [u8], start: Int) -> Bool {
+  0 <= start <= gap.size - 4
+    and gap[start] == 0x06
+    and every at in start + 1..start + 4 { gap[at] is '0'..='9' | 'A'..='Z' | 'a'..='z' }
+}
+
+// The byte at `at` is neither filler nor part of a whole acknowledgement.
+pub spec fn is_noise(gap: [u8], at: Int) -> Bool {
+  0 <= at < gap.size
+    and not is_filler(gap[at])
+    and every start in at - 3..=at { not is_acknowledgement(gap, start) }
+}
+
+spec fn count_bytes(gap: [u8], end: Int) -> Int {
+  range_list(0, end).count(at => is_noise(gap, at))
+}
+
+spec fn count_letters(gap: [u8], end: Int) -> Int {
+  range_list(0, end).count(at => is_noise(gap, at) and gap[at] is 'A'..='Z' | 'a'..='z')
+}
+
+// There are up to four bytes of noise, and at most two of them are letters.
+pub spec fn is_slight(gap: [u8]) -> Bool {
+  count_bytes(gap, gap.size) <= 4 and count_letters(gap, gap.size) <= 2
+}
+
+// All of a gap's noise lies from `start` up to `end`, though filler and acknowledgements may too.
+pub data Noise { start: Size, end: Size, bytes: Size, letters: Size }
+
+pub fn Noise.is_slight(self) -> Bool { @bytes <= max_bytes and @letters <= max_letters }
+
+pub fn measure(gap: [u8]) -> Noise {
+  claim result.is_slight() == is_slight(gap)
+  claim result.start <= result.end <= gap.size
+  claim every at in 0..gap.size {
+    if is_noise(gap, at) { result.bytes > 0 and result.start <= at < result.end }
+  }
+
+  claim result.bytes == 0 or is_noise(gap, result.start)
+
+  var noise = Noise { start: 0, end: 0, bytes: 0, letters: 0 }
+  for at, byte in gap {
+    invariant noise.bytes == count_bytes(gap, at) and noise.letters == count_letters(gap, at)
+    invariant noise.start <= noise.end <= at and noise.letters <= noise.bytes <= at
+
+    if filler.has(byte) or is_in_acknowledgement(gap, at) { continue }
+    if noise.bytes == 0 { noise.start = at }
+    noise.end = at + 1
+    noise.bytes += 1
+    if byte.is_letter() { noise.letters += 1 }
+  }
+
+  noise
+}
+
+fn is_in_acknowledgement(gap: [u8], at: Size) -> Bool {
+  require at < gap.size
+  claim result == any start in at - 3..=at { is_acknowledgement(gap, start) }
+
+  for start in max(at - 3, 0)..min(at + 1, gap.size - 3) {
+    if gap[start] == ack
+        and gap[start + 1..start + 4].all(byte => byte.is_digit() or byte.is_letter()) {
+      return true
+    }
+  }
+
+  false
+}
