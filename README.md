@@ -96,9 +96,10 @@ Which messages are accepted:
 - A message with one byte of its block changed is refused, unless a byte after its last reading
   became ETX, which costs no reading. If a byte became STX, it's only tested that the rest of the
   block gives no table, and NOTES.md has an exception.
-- Nothing that comes before a good readout can lose it. That's proved for a usual name, such as
-  `/LGZ4ZMD`, with no second slash, followed directly by CR LF and STX. It leaves out a name with a
-  `)`, if the message before it was cut off inside parentheses.
+- Nothing that comes before a good readout can lose it, and the noise that's allowed before its STX
+  changes neither its readings nor its name. That's proved for a usual name, such as `/LGZ4ZMD`,
+  with no second slash, that ends with CR LF. It leaves out a name with a `)`, if the message before
+  it was cut off inside parentheses.
 - A block is a repeat in just the cases under Repeats, and then has the earlier message's line. A
   block that has a line of its own always keeps it.
 - A good repeat gives its own readings, even if the block before it was damaged. That's proved for

@@ -2,6 +2,7 @@
 import ./framing { Block, etx, stx }
 import ./grammar { is_well_formed }
 import ./identification { Identification }
+import ./noise
 import ./registers { Malformed, Reading }
 import ./repeats
 import ./strays
@@ -232,6 +233,7 @@ spec fn is_good_block(capture: [u8], open: Int, close: Int) -> Bool {
 }
 
 // A readout as the standard gives it. Its meter's name is `start..end`, and spaces may pad that.
+// Slight noise may lie between the line's CR LF and STX.
 spec fn is_good_readout(capture: [u8], start: Int, end: Int, open: Int, close: Int) -> Bool {
   0 <= start
     and start + 5 <= end <= open - 2
@@ -243,12 +245,17 @@ spec fn is_good_readout(capture: [u8], start: Int, end: Int, open: Int, close: I
     and capture[start + 4] is '0'..='9' | 'A'..='Z' | ' '
     and (every at in start + 5..end { capture[at] is ' '..='~' and capture[at] != '/' })
     and capture[end - 1] != ' '
-    and (every at in end..open - 2 { capture[at] == ' ' })
-    and capture[open - 2] == '\r'
-    and capture[open - 1] == '\n'
+    and (any feed in end + 1..open {
+      (every at in end..feed - 1 { capture[at] == ' ' })
+        and capture[feed - 1] == '\r'
+        and capture[feed] == '\n'
+    })
+    and (every at in end..open { capture[at] is not '/' | 0x02 | 0x03 | 0x15 })
+    and noise.is_slight(capture[end..open])
 }
 
-// Whatever comes before a good readout, it gives its readings under its meter's name.
+// Whatever comes before a good readout, and whatever slight noise comes before its STX, it gives
+// its readings under its meter's name.
 pub proof fn good_readout_is_never_lost(
   capture: [u8],
   start: Size,
