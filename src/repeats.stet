@@ -64,10 +64,21 @@ pub fn may_hold_other_meter(data: [u8], meter: [u8]) -> Bool {
 
 // A maker has three letters, and one of them may be damaged. Those of a value don't count.
 fn may_name_maker(after_slash: [u8]) -> Bool {
+  claim result == any second in 1..min(3, after_slash.size) {
+    after_slash[second] is 'A'..='Z' | 'a'..='z'
+      and (any first in 0..second { after_slash[first] is 'A'..='Z' | 'a'..='z' })
+      and every at in 0..second { after_slash[at] != '(' }
+  }
+
   after_slash.first_items(3).cut('(').0.count(byte => byte.is_letter()) >= 2
 }
 
 fn starts_with_line(bytes: [u8], line: [u8]) -> Bool {
+  claim result
+    == (bytes.starts_with(line) and any feed in line.size..bytes.size {
+      bytes[feed] == '\n' and every at in line.size..feed { is_filler(bytes[at]) }
+    })
+
   bytes.starts_with(line) and bytes[line.size..bytes.skip(line.size, filler)].has('\n')
 }
 
