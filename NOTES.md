@@ -1,7 +1,10 @@
 # Notes
 
 ## Open questions about the spec
-None.
+- Should two acknowledgements that differ still be skipped silently? An echo repeats the same one.
+  Two that differ are also what's left if a capture loses everything from one meter's
+  acknowledgement to the next one's. The second meter's readings then get the first one's name,
+  against rule 5, with exit code 0. For now any number are skipped, as the ticket asks.
 
 ## Rules that must always hold
 1. I never see a reading from a block that lacks its closing `!` or its right check character.
@@ -100,7 +103,7 @@ None.
   shown as from `/ABC(1)`. So is a repeat of it, whether or not that check matched. All of these
   exit with 1.
 - If a meter sends only its line, and so little is left of the next meter's that it passes for
-  noise, the second one's readings get the first one's name. The noise is reported.
+  noise, the second one's readings get the first one's name. Any noise is reported.
 - A repeat is refused if the damage that caused it added an STX or ETX to the earlier block, or took
   one away, or took its check character. That is, unless what precedes the NAK still reads as a
   whole message with a line.

@@ -45,15 +45,16 @@ A repeat follows the earlier message's check character and one NAK, with nothing
 but filler, and may be repeated in turn. Any other block with no line is refused. That includes a
 capture's first, and one after a message that has no line or was cut off before ETX.
 
-It also includes one after **a refused block that may hold another meter,** since either meter may
-have sent it. That's a block with a whole request in it, or with a slash that may start a name: two
-of the next three bytes are letters, and no `)` comes before the next `(` or the line's end. The
-meter's own line doesn't count. The bytes can't always tell, so this rule has a limit each way:
+A repeat is also refused after **a refused block that may hold another meter,** since either meter
+may have sent it. That's a block with a whole request in it, or with a slash that may start a name:
+at least two of the next three bytes are letters, and no `)` comes before the next `(` or the line's
+end. The meter's own line doesn't count. The bytes can't always tell, so this has a limit each way:
 - A good repeat is refused if damage parts a slash from its `)`, as in `(500*imp/kWh5`, or if an
-  address has such a slash, as in `x/ABC(1)`.
-- A second meter is missed, and its repeat gets the first one's name, if it has no whole request in
-  the block and its line lost the slash or two of its three letters, or looks like part of a reading,
-  as `/ABC5a)` and `/A(C5` do. The refused block is still reported, and the exit code is 1.
+  address has or gains such a slash, as in `x/ABC(1)`.
+- A second meter with no whole request in the block can be missed, and its repeat then gets the
+  first one's name. That happens if its line lost the slash or two of its three letters, became the
+  first meter's line, or looks like part of a reading, as `/ABC5a)` and `/A(C5` do. The refused
+  block is still reported, and the exit code is 1.
 
 ## For a spreadsheet
 Two options print CSV in place of the tables, with one header for the whole run. A refused message
@@ -144,7 +145,9 @@ What's reported:
 ## What's only tested
 - That a table's columns line up, and that the CSV's header has the right title over each column.
 - The words of each problem, the reason given for a failed check or a malformed block, and the
-  captures' names, messages' numbers and offsets that are printed.
+  captures' names, messages' numbers, offsets and counts of bytes that are printed.
+- That the rule for another meter notices a second meter whose line is damaged, and lets a damaged
+  reading pass.
 - Reading the command line, including the names after `--pick`, opening the files that it names, and
   the exit codes for a wrong option and for lost output.
 - That the time taken and the output grow in step with the size of the capture. CSV repeats the

@@ -37,8 +37,8 @@ expect_result "many repeats that lack a name" "1 262144 262146" --pick=1.8.0,2.8
 expect_result "many repeats of a long damaged block" "1 131072 1"
 
 {
-  printf '/LGZ4\r\n\002'; repeat '/LGZ4 \r\n' 18; repeat '/?1' 18; repeat '/KVARH' 20; printf ')\003x'
-  printf '\025\0021.8.0(007.50*kWh)\r\n!\r\n\003\170'
+  printf '/LGZ4\r\n\002'; repeat '/LGZ4 \r\n' 18; repeat '/?1' 18; repeat '/KVARH' 20
+  printf ')\003x\025\0021.8.0(007.50*kWh)\r\n!\r\n\003\170'
 } > in
 expect_result "a repeat of a block with many slashes" "1 1 1"
 
