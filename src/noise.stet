@@ -50,12 +50,18 @@ pub fn measure(gap: [u8]) -> Noise {
 
   claim result.bytes == 0 or is_noise(gap, result.start)
 
-  var noise = Noise { start: 0, end: 0, bytes: 0, letters: 0 }
+  var noise = Noise { start: 0, end: 0, bytes: 0, letters: 0 }, acknowledgement_end = 0
   for at, byte in gap {
     invariant noise.bytes == count_bytes(gap, at) and noise.letters == count_letters(gap, at)
     invariant noise.start <= noise.end <= at and noise.letters <= noise.bytes <= at
+    invariant acknowledgement_end == 0 or is_acknowledgement(gap, acknowledgement_end - 4)
+    invariant acknowledgement_end < at + 4
+    invariant every start in 0..at {
+      if is_acknowledgement(gap, start) { start + 4 <= acknowledgement_end }
+    }
 
-    if filler.has(byte) or is_in_acknowledgement(gap, at) { continue }
+    if starts_with_acknowledgement(gap[at..]) { acknowledgement_end = at + 4 }
+    if at < acknowledgement_end or filler.has(byte) { continue }
     if noise.bytes == 0 { noise.start = at }
     noise.end = at + 1
     noise.bytes += 1
@@ -65,16 +71,8 @@ pub fn measure(gap: [u8]) -> Noise {
   noise
 }
 
-fn is_in_acknowledgement(gap: [u8], at: Size) -> Bool {
-  require at < gap.size
-  claim result == any start in at - 3..=at { is_acknowledgement(gap, start) }
-
-  for start in max(at - 3, 0)..min(at + 1, gap.size - 3) {
-    if gap[start] == ack
-        and gap[start + 1..start + 4].all(byte => byte.is_digit() or byte.is_letter()) {
-      return true
-    }
-  }
-
-  false
+fn starts_with_acknowledgement(bytes: [u8]) -> Bool {
+  bytes.size >= 4
+    and bytes[0] == ack
+    and bytes[1..4].all(byte => byte.is_digit() or byte.is_letter())
 }
