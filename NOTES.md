@@ -1,11 +1,5 @@
 # Notes
 
-## Open questions about the spec
-- Should two acknowledgements that differ still be skipped silently? An echo repeats the same one.
-  Two that differ are also what's left if a capture loses everything from one meter's
-  acknowledgement to the next one's. The second meter's readings then get the first one's name,
-  against rule 5, with exit code 0. For now any number are skipped, as the ticket asks.
-
 ## Rules that must always hold
 1. I never see a reading from a block that lacks its closing `!` or its right check character.
 2. I never lose a good message because of what came before it, whether that's a check character
@@ -36,8 +30,6 @@
   says which meter sent it. The one exception is a repeat, below.
 - One unreadable line costs the whole readout. An exclusive-or misses some damage, such as an added
   NUL, so a block that doesn't parse isn't trusted in part.
-- All eight bits of a byte count, and no parity bit is stripped. So a capture of a 7E1 line that was
-  made as 8N1 gives only errors.
 - A slash after ETX that starts a whole request or the next block's identification line belongs to
   the next message. The first is refused as having no check character, even if a slash would be
   right. Any other byte after ETX is taken as the check character.
@@ -91,22 +83,3 @@
 - The command line is wrong if `--pick` is given twice, an ADDRESS is empty or isn't printable
   ASCII, or what follows a name's first slash isn't a whole number from 1 up. That number is digits
   alone, of any length, and may start with zeros. The header has each name as it was typed.
-
-### Limits
-- An intact message whose check character is a slash is refused if the next message lost its slash.
-- `/kWh` after `C.3(500*imp` could be a unit or a meter, so rules 2 and 5 can't both hold for every
-  name. Inside an open parenthesis, a meter called `/abc5`, `/ABC:1` or `/ABC5a)` is refused, though
-  the standard allows the last two, and a unit such as `/KVARH` passes for a meter.
-- A slash and three letters in a name or an address, where the standard bans them, can start a line.
-  So `/ABC5Meter/Rev1` is shown as `/Rev1`, after stray bytes. If one of the first bytes after the
-  line `x/ABC(1)` is damaged into STX, and the check happens to match, the rest of the block is
-  shown as from `/ABC(1)`. So is a repeat of it, whether or not that check matched. All of these
-  exit with 1.
-- If a meter sends only its line, and so little is left of the next meter's that it passes for
-  noise, the second one's readings get the first one's name. Any noise is reported.
-- A repeat is refused if the damage that caused it added an STX or ETX to the earlier block, or took
-  one away, or took its check character. That is, unless what precedes the NAK still reads as a
-  whole message with a line.
-- If a capture loses everything from inside one meter's block to beyond the next meter's line, the
-  two look like one damaged message. A repeat of the second then gets the first one's name.
-- A name can't hold a comma, and its ADDRESS can't hold a slash. `--csv` shows such registers.

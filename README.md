@@ -15,10 +15,10 @@ the raw 7-bit bytes of any number of readouts. With no FILE, or with `-`, it rea
 
 A blank cell means that the meter sent nothing there, so a register's later values have no address.
 Refused messages and stray bytes are reported on standard error, with offsets that count from 0, and
-decoding goes on. Each capture is read to its end, into memory, before any of it is printed.
+decoding goes on.
 
 A block without its closing `!` is always refused, even if its check character is right, since it
-may be half of a readout. So **a meter that never sends `!` can't be read.**
+may be half of a readout.
 
 | Exit code | Meaning |
 |-|-|
@@ -48,18 +48,11 @@ capture's first, and one after a message that has no line or was cut off before 
 A repeat is also refused after **a refused block that may hold another meter,** since either meter
 may have sent it. That's a block with a whole request in it, or with a slash that may start a name:
 at least two of the next three bytes are letters, and no `)` comes before the next `(` or the line's
-end. The meter's own line doesn't count. The bytes can't always tell, so this has a limit each way:
-- A good repeat is refused if damage parts a slash from its `)`, as in `(500*imp/kWh5`, or if an
-  address has or gains such a slash, as in `x/ABC(1)`.
-- A second meter with no whole request in the block can be missed, and its repeat then gets the
-  first one's name. That happens if its line lost the slash or two of its three letters, became the
-  first meter's line, or looks like part of a reading, as `/ABC5a)` and `/A(C5` do. The refused
-  block is still reported, and the exit code is 1.
+end. The meter's own line doesn't count.
 
 ## For a spreadsheet
 Two options print CSV in place of the tables, with one header for the whole run. A refused message
-gives no row. **Import the columns as text,** since a spreadsheet may drop a value's zeros or take
-it for a formula. Nothing is added to a cell to prevent that.
+gives no row. **Import the columns as text.**
 
 `--csv` prints a row for each value. A register is a value with an address and the values without
 one that follow it. These are its parts, numbered from 1. With the readout above in a.cap:
@@ -96,7 +89,7 @@ Which messages are accepted:
   check character of `/` that starts a request or the next meter's line.
 - A message with one byte of its block changed is refused, unless a byte after its last reading
   became ETX, which costs no reading. If a byte became STX, it's only tested that the rest of the
-  block gives no table, and NOTES.md has an exception.
+  block gives no table, and Limits has an exception.
 - Nothing that comes before a good readout can lose it, and the noise that's allowed before its STX
   changes neither its readings nor its name. That's proved for a usual name, such as `/LGZ4ZMD`,
   with no second slash, that ends with CR LF. It leaves out a name with a `)`, if the message before
@@ -154,10 +147,60 @@ What's reported:
   meter's line and the address in every row, so it also grows with their lengths. Each repeat's
   heading has the meter's line again, so the output and the memory grow with that line's length too.
 
-## What can't be caught
-An exclusive-or misses some damage, such as two digits that are swapped, and it doesn't cover the
-identification line. So a name that's damaged into another name is shown as it arrived. A lost check
-character goes unnoticed if the next byte happens to match, apart from the slashes above. Nothing in
-a block names its meter, so a readout or a repeat can get the previous meter's name if its own
-meter's line was lost or damaged. NOTES.md ends with the limits: the captures that can be read in
-two ways, and which way is taken.
+## Limits
+### Captures that it can't read
+- A meter that never sends the closing `!` can't be read.
+- All eight bits of a byte count, and no parity bit is stripped. So a capture of a 7E1 line that was
+  made as 8N1 gives only errors.
+- It doesn't cover programming mode, speed negotiation or the binary mode. Programming mode's
+  commands and the reader's sign-off are reported as stray bytes.
+- Each capture is read to its end, into memory, before any of it is printed. So it can't show
+  readouts as they arrive on a serial port. Save them to a file first.
+
+### Damage that it can't see
+- An exclusive-or misses some damage, such as two digits that are swapped or two zeros that are
+  lost. The wrong value is then shown, with exit code 0.
+- The check character doesn't cover the meter's line, so a name that's damaged into another name is
+  shown as it arrived.
+- A lost check character goes unnoticed if the next byte happens to match, unless that's the slash
+  of a request or of the next meter's line.
+
+### Readings that can get the wrong meter's name
+Nothing in a block names its meter, so this can happen when a meter's line is lost or damaged.
+- Acknowledgements are skipped silently, even if they differ. So if a capture loses everything from
+  one meter's acknowledgement to the next one's, the second meter's readings get the first one's
+  name, **with exit code 0.** The same happens if it loses everything between one meter's line and
+  the next one's STX.
+- If a meter sends only its line, and so little is left of the next meter's that it passes for
+  noise, the second one's readings get the first one's name. The noise is reported.
+- If a capture loses everything from inside one meter's block to beyond the next meter's line, the
+  two look like one damaged message. A repeat of the second then gets the first one's name.
+- A second meter inside a refused block can be missed if no whole request is there too, and its
+  repeat then gets the first one's name. That happens if its line lost the slash or two of its three
+  letters, became the first meter's line, or looks like part of a reading, as `/ABC5a)` and `/A(C5`
+  do. The refused block is still reported, and the exit code is 1.
+- A slash and three letters can start a meter's line even inside a name or an address, where the
+  standard bans them. So `/ABC5Meter/Rev1` is shown as `/Rev1`, after stray bytes. If one of the
+  first bytes after the line `x/ABC(1)` is damaged into STX, and the check happens to match, the
+  rest of the block is shown as from `/ABC(1)`. So is a repeat of it, whether or not that check
+  matched. All of these exit with 1.
+- If a reading is cut off before its `)`, a unit such as `/KVARH` can pass for a meter's line.
+
+### Good readings that can be refused
+- An intact message whose check character is a slash is refused if the next message lost its slash.
+- `/kWh` after `C.3(500*imp` could be a unit or a meter. So after a message that was cut off inside
+  parentheses, a meter called `/abc5`, `/ABC:1` or `/ABC5a)` is refused, though the standard allows
+  the last two.
+- A repeat is refused if damage added an STX or ETX to the earlier block, took one away, or took its
+  check character, unless what precedes the NAK still reads as a whole message with a meter's line.
+- A repeat is refused if a reading in the refused block before it looks like another meter. That
+  happens if damage parts a slash from its `)`, as in `(500*imp/kWh5`, or if an address has or gains
+  such a slash, as in `x/ABC(1)`.
+
+### Values and CSV
+- Two values in one pair of parentheses aren't told apart, so `9.4(090.1*C&080.1*C)` is shown as
+  `090.1` with the unit `C&080.1*C`.
+- A spreadsheet may drop a value's zeros or take it for a formula, unless you import the columns as
+  text. Nothing is added to a cell to prevent that.
+- A name for `--pick` can't hold a comma, and its ADDRESS can't hold a slash. `--csv` shows such
+  registers.
