@@ -1,61 +1,60 @@
 # readout
 
-Decodes captured IEC 62056-21 data readouts into tables of registers or CSV, after verifying each
-message's check character. It doesn't cover programming mode, speed negotiation or the binary mode.
+`readout` is a command for meter technicians. It takes the bytes that you captured from an
+electricity meter's IEC 62056-21 data readout, and prints the meter's readings as a table or as CSV.
+It verifies each message's check character first, and shows no reading from one that fails. Values
+keep their digits exactly as they were sent, and a missing unit is never guessed.
 
-Build it with `stet release -o out/readout`. Then run `out/readout FILE...`, where each FILE holds
-the raw 7-bit bytes of any number of readouts. With no FILE, or with `-`, it reads standard input.
+## What a readout consists of
+A meter sends this, where STX and ETX are the control bytes 0x02 and 0x03:
 
-    $ printf '/LGZ4ZMD\r\n\0021.8.0(0012.50*kWh)\r\n1.6.0(02.5*kW)(2701061215)\r\n!\r\n\003\166' | out/readout
-    standard input: message 1 at byte 0 from /LGZ4ZMD
+    /LGZ4ZMD CR LF                      the meter's line
+    STX
+    1.8.0(0012.50*kWh) CR LF            the block, which has readings
+    1.6.0(02.5*kW)(2701061215) CR LF
+    ! CR LF                             and ends with a closing !
+    ETX
+    v                                   the check character
+
+- The **meter's line** is its identification line, which gives the meter's name.
+- The **block** is the data between STX and ETX.
+- The **check character** is the exclusive-or of every byte after STX, up to and including ETX.
+- A **reading** is an address and then a value in parentheses, with any unit after an asterisk.
+- A **register** is a reading with an address, and the readings without one that follow it. These
+  are its **parts**, numbered from 1. Above, the register `1.6.0` has two parts.
+
+A **capture** holds the raw bytes of any number of readouts. Each block in it makes one **message**,
+along with its meter's line and its check character, and a message is accepted or refused as a
+whole.
+
+A capture may also hold what the **reader**, your device, sent to the meter. That's a **request**
+(`/?!` or `/?ADDRESS!`) before the meter's line, and an **acknowledgement** (the byte ACK, 0x06, and
+three letters or digits) after it. Both are skipped silently, and so is **filler**, which is any
+NUL, CR, LF or space between messages or before STX.
+
+## Printing tables
+Build the program in this folder. That takes a few minutes, since it runs the proofs and the tests.
+
+    $ stet release -o out/readout
+
+Then save the readout above as a capture, and decode it:
+
+    $ printf '/LGZ4ZMD\r\n\0021.8.0(0012.50*kWh)\r\n1.6.0(02.5*kW)(2701061215)\r\n!\r\n\003v' > a.cap
+    $ out/readout a.cap
+    a.cap: message 1 at byte 0 from /LGZ4ZMD
     ADDRESS  VALUE       UNIT
     1.8.0    0012.50     kWh
     1.6.0    02.5        kW
              2701061215
 
-A blank cell means that the meter sent nothing there, so a register's later values have no address.
-Refused messages and stray bytes are reported on standard error, with offsets that count from 0, and
-decoding goes on.
+A blank cell means that the meter sent nothing there. You can name several files. With no file, or
+with `-`, the program reads standard input.
 
-A block without its closing `!` is always refused, even if its check character is right, since it
-may be half of a readout.
+## Printing CSV for a spreadsheet
+Two options print CSV in place of the tables, with one header for the whole run. **Import the
+columns as text,** so that the spreadsheet leaves the values as they are.
 
-| Exit code | Meaning |
-|-|-|
-| 0 | Everything was decoded. |
-| 1 | A message was refused, there were stray bytes, a capture had no readout, or a picked name was missing or ambiguous. |
-| 2 | A file couldn't be read, or the command line was wrong. |
-| 3 | The output couldn't be written. |
-
-## Noise before STX
-The speed changes between a meter's line and its STX, so noise is likely there. Filler (NUL, CR, LF
-and spaces) and any number of whole acknowledgements are skipped silently. Up to four other bytes
-may lie among them, if at most two are letters and none is a slash, STX, ETX or NAK. The message
-keeps its line and may be repeated, but those bytes are reported as stray, so the exit code is 1.
-Anything more leaves the block with no line, and it's refused.
-
-## Repeats
-When a readout arrives damaged, the reader sends NAK (0x15), and the meter sends its block again
-without its identification line. **Such repeats are shown,** in tables and in CSV, under the line of
-the message before them. Each is a message of its own, with the next number, at the byte of its STX,
-and has to pass its own check. The earlier message keeps its outcome: if it was refused, that's
-still reported and the exit code is still 1, and if both were accepted, both are shown.
-
-A repeat follows the earlier message's check character and one NAK, with nothing else between them
-but filler, and may be repeated in turn. Any other block with no line is refused. That includes a
-capture's first, and one after a message that has no line or was cut off before ETX.
-
-A repeat is also refused after **a refused block that may hold another meter,** since either meter
-may have sent it. That's a block with a whole request in it, or with a slash that may start a name:
-at least two of the next three bytes are letters, and no `)` comes before the next `(` or the line's
-end. The meter's own line doesn't count.
-
-## For a spreadsheet
-Two options print CSV in place of the tables, with one header for the whole run. A refused message
-gives no row. **Import the columns as text.**
-
-`--csv` prints a row for each value. A register is a value with an address and the values without
-one that follow it. These are its parts, numbered from 1. With the readout above in a.cap:
+`--csv` prints a row for each value.
 
     $ out/readout --csv a.cap
     capture,message,meter,address,part,value,unit
@@ -71,18 +70,57 @@ one that follow it. These are its parts, numbered from 1. With the readout above
 
 - Commas separate the names. A name is `ADDRESS` for part 1, or `ADDRESS/N` for part N. Quote them
   for the shell if one has `*` or `&`, and write `--pick=NAMES` if the first starts with a dash.
-- A register matches as it was sent, or without all up to and including its first colon, or without
-  a final `*255`, or without both. So `1.8.0` finds `1-1:1.8.0` and `1-0:1.8.0*255`, but not
-  `1.8.0*01`, which is an earlier month's.
+- A register's address matches as it was sent, or without all up to and including its first colon,
+  or without a final `*255`, or without both. So `1.8.0` finds `1-1:1.8.0` and `1-0:1.8.0*255`, but
+  not `1.8.0*01`, which is an earlier month's.
 - A name is `missing` if no register matches, or the only one has no such part. It's `ambiguous` if
-  several match, unless they're repeats with the same address, values and units. Either way its
-  cells are empty, a line on standard error says so, and the exit code is at least 1.
+  several match, unless they're duplicates, with the same address, values and units. Either way its
+  cells are empty, and a line on standard error says so.
+
+## When a capture is damaged
+A message is refused if it was cut off, fails its check, has no meter's line or has a block that
+can't be read. It's also refused if it lacks its closing `!`, since it may be half of a readout. A
+refused message gives no table and no row. Unexpected bytes between messages are called **stray**.
+Refused messages and stray bytes are reported on standard error, with offsets that count from 0, and
+decoding goes on. Some damage can't be seen, as [Limits](#limits) explains.
+
+| Exit code | Meaning |
+|-|-|
+| 0 | Everything was decoded. |
+| 1 | A message was refused, there were stray bytes or noise, a capture had no readout, or a picked name was missing or ambiguous. |
+| 2 | A file couldn't be read, or the command line was wrong. |
+| 3 | The output couldn't be written. |
+
+When several exit codes apply, the highest is used.
+
+### Noise before STX
+The speed changes between a meter's line and its STX, so bad bytes are likely there. Any byte there
+that's neither filler nor part of a whole acknowledgement is **noise**. Up to four bytes of noise
+are allowed, if at most two are letters and none is a slash, STX, ETX or NAK (0x15). The message
+then keeps its line, but the noise is reported, so the exit code is 1. Anything more leaves the
+block with no line, and it's refused.
+
+### Repeats
+When a readout arrives damaged, the reader sends NAK, and the meter sends its block again without
+its line. That block is a **repeat**. Repeats are shown, in tables and in CSV, under the line of the
+message before them. Each is a message of its own, with the next number, at the byte of its STX, and
+has to pass its own check. The earlier message keeps its outcome. If it was refused, that's still
+reported and the exit code is still 1. If both were accepted, both are shown, even if they differ.
+
+A repeat follows the earlier message's check character and one NAK, with nothing else between them
+but filler, and may be repeated in turn. Any other block with no line is refused. That includes a
+capture's first, and one after a message that has no line or was cut off before ETX.
+
+Nor does a repeat follow a refused block that may hold another meter, since either meter may have
+sent it. That's a block with a whole request in it, or with a slash that may start a name: at least
+two of the next three bytes are letters, and no `)` comes before the next `(` or the line's end. The
+meter's own line doesn't count.
 
 ## What's proved
-These hold for every capture. A block is the data between STX and ETX, and a meter's line is its
-identification line. NOTES.md gives the exact forms of lines, readings and requests.
+The compiler proves that these statements hold for every capture. NOTES.md gives the exact forms of
+a meter's line and of a block.
 
-Which messages are accepted:
+### Which messages are accepted
 - Every STX that doesn't directly follow an ETX starts exactly one message, whatever came before it.
 - A message is accepted if it has a meter's line, a well-formed block with its closing `!`, ETX and
   the right check character, and is otherwise refused. There's one exception, which is refused: a
@@ -104,7 +142,7 @@ Which messages are accepted:
 A good readout or repeat here means an undamaged one with its closing `!`. Those two rules leave out
 a check character of `/` that's followed by a letter or `?`.
 
-What's shown, for repeats too:
+### What's shown, for repeats too
 - An accepted message has one reading for each opening parenthesis, in order. The value and the
   unit are exactly the bytes in those parentheses, split at the first asterisk. With no asterisk,
   there's no unit. The address is the text since the last reading, less leading spaces and line
@@ -120,7 +158,7 @@ What's shown, for repeats too:
 - CSV has one header, ahead of its rows. A cell is quoted only for a comma or a double quote, and a
   strict CSV reader gets back exactly the cells of each line.
 
-What's reported:
+### What's reported
 - Each refused message is reported as a problem. So is a capture with no readout, and a picked name
   that's missing or ambiguous.
 - No byte is passed over silently, except filler, requests and the NAK before a repeat. Every other
@@ -136,16 +174,17 @@ What's reported:
   memory.
 
 ## What's only tested
-- That a table's columns line up, and that the CSV's header has the right title over each column.
-- The words of each problem, the reason given for a failed check or a malformed block, and the
-  captures' names, messages' numbers, offsets and counts of bytes that are printed.
-- That the rule for another meter notices a second meter whose line is damaged, and lets a damaged
+Tests check these statements on examples and on generated captures, but they aren't proved.
+- A table's columns line up, and the CSV's header has the right title over each column.
+- Each problem has the right words, and gives the right reason for a failed check or a malformed
+  block. The captures' names, messages' numbers, offsets and counts of bytes are printed correctly.
+- The rule for another meter notices a second meter whose line is damaged, and lets a damaged
   reading pass.
-- Reading the command line, including the names after `--pick`, opening the files that it names, and
-  the exit codes for a wrong option and for lost output.
-- That the time taken and the output grow in step with the size of the capture. CSV repeats the
-  meter's line and the address in every row, so it also grows with their lengths. Each repeat's
-  heading has the meter's line again, so the output and the memory grow with that line's length too.
+- The command line is read correctly, including the names after `--pick`, and the files that it
+  names are opened. A wrong option and lost output give their exit codes.
+- The time taken and the output grow in step with the size of the capture. CSV has the meter's line
+  and the address in every row, so it also grows with their lengths. Each repeat's heading has the
+  meter's line again, so the output and the memory grow with that line's length too.
 
 ## Limits
 ### Captures that it can't read
