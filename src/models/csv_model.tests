@@ -2,8 +2,8 @@
 // sends and shares no code with the program.
 import csv
 import server/scenarios { run_command }
-import ./main
-import ./samples { readout, repeat_of }
+import /src/main
+import /src/samples { readout, repeat_of }
 
 // Each has the names that should match it, written out by hand.
 table Address | text: Str       | names: [Str] {

@@ -1,6 +1,6 @@
 // Compares what a capture holds with a plain model of repeats, which starts from what was sent.
-import ./report
-import ./samples { data_block }
+import /src/report
+import /src/samples { data_block }
 
 // What lies before a message, and whether it asks for the block again.
 table Gap    | text: Str        | is_request_to_repeat: Bool {
