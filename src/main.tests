@@ -1,15 +1,9 @@
 // These tests run the real main on a simulated machine.
 import server/scenarios { CommandResult, run_command, start_command, write_file }
-import ./samples { data_block, readout, repeat_of }
-
-fn with_tool(scene: fn()) { scenarios.run(main, autostart: false, scene) }
-
-// It's 25 bytes long.
-fn good() -> List<u8> { readout("/ISK5", "F.F(00*x)\r\n!\r\n") + ['\n'] }
-
-fn good_table(name: Str, number: Int, offset: Int) -> Text {
-  "{name}: message {number} at byte {offset} from /ISK5\nADDRESS  VALUE  UNIT\nF.F      00     x\n\n"
+import ./command/helpers {
+  Sample, good, isk, lgz, lines, problems, seven_kwh, tiny, values_header, with_tool,
 }
+import ./samples { data_block, readout, repeat_of }
 
 test "a readout becomes a table" with scenarios {
   data = "0.0.0(00471100)\r\n1.8.0(001234.50*kWh)\r\n1.6.0(02.50*kW)(2701061215)\r\nC.5()\r\n!\r\n"
@@ -33,16 +27,18 @@ test "a message that fails its check is reported, and the others are shown" with
     write_file("in", concat([good(), good().replace("00", "01"), good()]))
     expect run_command("in") == CommandResult {
       exit_code: 1,
-      stdout: good_table("in", 1, 0) + good_table("in", 3, 50),
-      stderr: "readout: in: message 2 at byte 25 from /ISK5: refused: "
-        + "the check character is 0x5f, but the data gives 0x5e\n",
+      stdout: tiny.shown("in", 1, 0) + tiny.shown("in", 3, 50),
+      stderr: problems("in", [
+        "message 2 at byte 25 from /ISK5: refused: "
+          + "the check character is 0x5f, but the data gives 0x5e",
+      ]),
     }
   })
 }
 
 fn expect_problem(capture: [u8], problem: Str) {
   expect run_command("", input: capture)
-    == CommandResult { exit_code: 1, stderr: "readout: standard input: {problem}\n" }
+    == CommandResult { exit_code: 1, stderr: problems("standard input", [problem]) }
 }
 
 test "each problem has its own words" with scenarios {
@@ -64,9 +60,10 @@ test "a block that a false ETX cut short is refused, and its rest is stray" with
     write_file("in", concat([readout("/ISK5", "a(1)"), "(2)!", [0x03], "x"]))
     expect run_command("in") == CommandResult {
       exit_code: 1,
-      stderr: "readout: in: message 1 at byte 0 from /ISK5: refused: "
-        + "the closing ! is missing\n"
-        + "readout: in: at byte 14: skipped 6 bytes outside any message\n",
+      stderr: problems("in", [
+        "message 1 at byte 0 from /ISK5: refused: the closing ! is missing",
+        "at byte 14: skipped 6 bytes outside any message",
+      ]),
     }
   })
 }
@@ -78,9 +75,10 @@ test "a capture that's one byte short isn't taken for two readouts" with scenari
     write_file("in", concat([first[..first.size - 1], good()]))
     expect run_command("in") == CommandResult {
       exit_code: 1,
-      stdout: good_table("in", 2, 21),
-      stderr: "readout: in: message 1 at byte 0 from /ABC5: refused: "
-        + "cut off before the check character\n",
+      stdout: tiny.shown("in", 2, 21),
+      stderr: problems("in", [
+        "message 1 at byte 0 from /ABC5: refused: cut off before the check character",
+      ]),
     }
   })
 }
@@ -89,7 +87,7 @@ test "requests, acknowledgements and filler aren't problems" with scenarios {
   capture = concat(["\0/?!\r\n/ISK5\r\n", [0x06], "050\r\n", good()[7..], "\r\n"])
   with_tool(() => {
     expect run_command("", input: capture)
-      == CommandResult { stdout: good_table("standard input", 1, 6) }
+      == CommandResult { stdout: tiny.shown("standard input", 1, 6) }
   })
 }
 
@@ -98,9 +96,11 @@ test "the remains of readouts are reported, before and after a good one" with sc
     write_file("in", concat([good()[8..], good(), "/LGZ4\r\n"]))
     expect run_command("in") == CommandResult {
       exit_code: 1,
-      stdout: good_table("in", 1, 17),
-      stderr: "readout: in: at byte 0: skipped 17 bytes outside any message\n"
-        + "readout: in: at byte 42: skipped 7 bytes outside any message\n",
+      stdout: tiny.shown("in", 1, 17),
+      stderr: problems("in", [
+        "at byte 0: skipped 17 bytes outside any message",
+        "at byte 42: skipped 7 bytes outside any message",
+      ]),
     }
   })
 }
@@ -111,8 +111,9 @@ test "a bad file doesn't stop the others, and sets the exit code" with scenarios
     write_file("empty", "")
     expect run_command("good missing empty good") == CommandResult {
       exit_code: 2,
-      stdout: good_table("good", 1, 0).repeat(2),
-      stderr: "readout: \"missing\": no such file or folder\nreadout: empty: no readout found\n",
+      stdout: tiny.shown("good", 1, 0).repeat(2),
+      stderr: problems(`"missing"`, ["no such file or folder"])
+        + problems("empty", ["no readout found"]),
     }
   })
 }
@@ -132,10 +133,6 @@ test "a reader that goes away ends the tool with 141" with scenarios {
     expect process.wait_for_exit(1m) == 141
   })
 }
-
-fn lines(texts: [Str]) -> Text { texts.map(text => "{text}\n").join("") }
-
-const values_header = "capture,message,meter,address,part,value,unit"
 
 fn damaged() -> List<u8> {
   readout("/ABC5X", "1.8.0(0007.0*kWh)\r\n!\r\n").replace("7", "8")
@@ -173,8 +170,10 @@ test "--csv has one header for all its captures, and no row for a refused messag
         `"a,b.cap",1,"/ABC5 3/4"" V1,2",0.0.0,1, 12 ,`,
         `c.cap,2,/ABC5X,C.1.0,1,"say ""hi""",`,
       ]),
-      stderr: "readout: c.cap: message 1 at byte 0 from /ABC5X: refused: "
-        + "the check character is 0x7d, but the data gives 0x72\n",
+      stderr: problems("c.cap", [
+        "message 1 at byte 0 from /ABC5X: refused: "
+          + "the check character is 0x7d, but the data gives 0x72",
+      ]),
     }
   })
 }
@@ -186,7 +185,7 @@ test "--csv prints its header even if no row follows" with scenarios {
     expect run_command("--csv gone") == CommandResult {
       exit_code: 2,
       stdout,
-      stderr: "readout: \"gone\": no such file or folder\n",
+      stderr: problems(`"gone"`, ["no such file or folder"]),
     }
   })
 }
@@ -246,10 +245,10 @@ test "a missing name is reported, and isn't filled in from another readout" with
         "standard input,2,/ABC5Y,,,19,kWh,,",
         "standard input,3,/ABC5Z,30,kWh,29,kWh,,",
       ]),
-      stderr: lines([
-        "readout: standard input: message 2 at byte 59 from /ABC5Y: missing: 1.8.0",
-        "readout: standard input: message 2 at byte 59 from /ABC5Y: missing: 1.8.0/2",
-        "readout: standard input: message 3 at byte 95 from /ABC5Z: missing: 1.8.0/2",
+      stderr: problems("standard input", [
+        "message 2 at byte 59 from /ABC5Y: missing: 1.8.0",
+        "message 2 at byte 59 from /ABC5Y: missing: 1.8.0/2",
+        "message 3 at byte 95 from /ABC5Z: missing: 1.8.0/2",
       ]),
     }
   })
@@ -273,9 +272,9 @@ test "an ambiguous name is reported, and a repeat isn't" with scenarios {
             + "C.1.0,C.1.0 unit,0.9.1,0.9.1 unit",
           "standard input,1,/EMH5LZQJ,,,22.0,kWh,0042,,,",
         ]),
-        stderr: lines([
-          "readout: standard input: message 1 at byte 0 from /EMH5LZQJ: ambiguous: 1.8.0",
-          "readout: standard input: message 1 at byte 0 from /EMH5LZQJ: ambiguous: 0.9.1",
+        stderr: problems("standard input", [
+          "message 1 at byte 0 from /EMH5LZQJ: ambiguous: 1.8.0",
+          "message 1 at byte 0 from /EMH5LZQJ: ambiguous: 0.9.1",
         ]),
       }
   })
@@ -287,9 +286,10 @@ test "--pick prints its header even if no row follows" with scenarios {
     expect run_command("--pick 1.8.0 gone.cap bad.cap") == CommandResult {
       exit_code: 2,
       stdout: "capture,message,meter,1.8.0,1.8.0 unit\n",
-      stderr: "readout: \"gone.cap\": no such file or folder\n"
-        + "readout: bad.cap: message 1 at byte 0 from /ABC5X: refused: "
-        + "the check character is 0x7d, but the data gives 0x72\n",
+      stderr: problems(`"gone.cap"`, ["no such file or folder"]) + problems("bad.cap", [
+        "message 1 at byte 0 from /ABC5X: refused: "
+          + "the check character is 0x7d, but the data gives 0x72",
+      ]),
     }
   })
 }
@@ -322,43 +322,28 @@ test "a wrong --pick gives no output" with scenarios {
   })
 }
 
-const lgz_data = "0.0.0(00471100)\r\n1.8.0(0012.50*kWh)\r\n!\r\n"
-const isk_data = "0.0.0(0815)\r\n1.8.0(007.0*kWh)\r\n!\r\n"
-
-// It's 53 bytes long.
-fn lgz() -> List<u8> { readout("/LGZ4ZMD", lgz_data) }
-fn isk() -> List<u8> { readout("/ISK5MT174", isk_data) }
-
-fn lgz_table(name: Str, number: Int, offset: Int, energy: Str = "0012.50") -> Text {
-  lines([
-    "{name}: message {number} at byte {offset} from /LGZ4ZMD",
-    "ADDRESS  VALUE     UNIT",
-    "0.0.0    00471100",
-    "1.8.0    {energy}   kWh",
-    "",
-  ])
-}
-
-fn problems(name: Str, texts: [Str]) -> Text {
-  texts.map(text => "readout: {name}: {text}\n").join("")
-}
-
 const lgz_mismatch = "from /LGZ4ZMD: refused: the check character is 0x79, but the data gives"
 
 test "a repeat is shown, and the damaged message before it is still reported" with scenarios {
   with_tool(() => {
-    expect run_command("", input: lgz().replace("12.", "13.") + repeat_of(lgz_data))
+    expect run_command("", input: lgz.bytes().replace("12.", "13.") + lgz.repeat())
       == CommandResult {
         exit_code: 1,
-        stdout: lgz_table("standard input", 2, 54),
+        stdout: lgz.shown("standard input", 2, 54),
         stderr: problems("standard input", ["message 1 at byte 0 {lgz_mismatch} 0x78"]),
       }
   })
 }
 
 test "a good message and its repeat are both shown, each with its own readings" with scenarios {
-  capture = concat([lgz(), "\r\n\u{15}\0 ", data_block(lgz_data.replace("12.50", "12.51"))])
-  stdout = lgz_table("standard input", 1, 0) + lgz_table("standard input", 2, 58, "0012.51")
+  later = Sample {
+    ..lgz,
+    data: lgz.data.replace("12.50", "12.51"),
+    rows: lgz.rows.replace("12.50", "12.51"),
+  }
+
+  capture = concat([lgz.bytes(), "\r\n\u{15}\0 ", later.block()])
+  stdout = lgz.shown("standard input", 1, 0) + later.shown("standard input", 2, 58)
   with_tool(() => {
     expect run_command("", input: capture) == CommandResult { stdout }
   })
@@ -366,10 +351,10 @@ test "a good message and its repeat are both shown, each with its own readings" 
 
 test "a damaged repeat is refused under its meter's name" with scenarios {
   with_tool(() => {
-    expect run_command("", input: lgz() + repeat_of(lgz_data).replace("12.", "13."))
+    expect run_command("", input: lgz.bytes() + lgz.repeat().replace("12.", "13."))
       == CommandResult {
         exit_code: 1,
-        stdout: lgz_table("standard input", 1, 0),
+        stdout: lgz.shown("standard input", 1, 0),
         stderr: problems("standard input", ["message 2 at byte 54 {lgz_mismatch} 0x78"]),
       }
   })
@@ -378,11 +363,11 @@ test "a damaged repeat is refused under its meter's name" with scenarios {
 test "--csv has the rows of a repeat of a repeat" with scenarios {
   capture = concat([
     "/?!\r\n/LGZ4ZMD\r\n\u{6}040\r\n",
-    data_block(lgz_data).replace("12.", "13."),
-    repeat_of(lgz_data).replace("47", "43"),
-    repeat_of(lgz_data),
+    lgz.block().replace("12.", "13."),
+    lgz.repeat().replace("47", "43"),
+    lgz.repeat(),
     "/?!\r\n/ISK5MT174\r\n\u{6}050\r\n",
-    data_block(isk_data),
+    isk.block(),
   ])
   with_tool(() => {
     expect run_command("--csv", input: capture) == CommandResult {
@@ -403,7 +388,7 @@ test "--csv has the rows of a repeat of a repeat" with scenarios {
 }
 
 test "--pick has a repeat's row under the latest meter" with scenarios {
-  capture = lgz() + isk().replace("007", "006") + repeat_of(isk_data)
+  capture = lgz.bytes() + isk.bytes().replace("007", "006") + isk.repeat()
   with_tool(() => {
     expect run_command("--pick 0.0.0,1.8.0", input: capture) == CommandResult {
       exit_code: 1,
@@ -412,19 +397,21 @@ test "--pick has a repeat's row under the latest meter" with scenarios {
         "standard input,1,/LGZ4ZMD,00471100,,0012.50,kWh",
         "standard input,3,/ISK5MT174,0815,,007.0,kWh",
       ]),
-      stderr: "readout: standard input: message 2 at byte 53 from /ISK5MT174: refused: "
-        + "the check character is 0x77, but the data gives 0x76\n",
+      stderr: problems("standard input", [
+        "message 2 at byte 53 from /ISK5MT174: refused: "
+          + "the check character is 0x77, but the data gives 0x76",
+      ]),
     }
   })
 }
 
 test "a capture's first block is no repeat, and nor is the one after it" with scenarios {
   with_tool(() => {
-    write_file("a.cap", lgz())
-    write_file("b.cap", repeat_of(isk_data) + repeat_of(isk_data))
+    write_file("a.cap", lgz.bytes())
+    write_file("b.cap", isk.repeat() + isk.repeat())
     expect run_command("a.cap b.cap") == CommandResult {
       exit_code: 1,
-      stdout: lgz_table("a.cap", 1, 0),
+      stdout: lgz.shown("a.cap", 1, 0),
       stderr: problems("b.cap", [
         "at byte 0: skipped 1 byte outside any message",
         "message 1 at byte 1: refused: no identification line",
@@ -437,15 +424,9 @@ test "a capture's first block is no repeat, and nor is the one after it" with sc
 
 test "a NAK before a readout that has its own line is stray" with scenarios {
   with_tool(() => {
-    expect run_command("", input: concat([lgz(), "\u{15}", isk()])) == CommandResult {
+    expect run_command("", input: concat([lgz.bytes(), "\u{15}", isk.bytes()])) == CommandResult {
       exit_code: 1,
-      stdout: lgz_table("standard input", 1, 0) + lines([
-        "standard input: message 2 at byte 54 from /ISK5MT174",
-        "ADDRESS  VALUE  UNIT",
-        "0.0.0    0815",
-        "1.8.0    007.0  kWh",
-        "",
-      ]),
+      stdout: lgz.shown("standard input", 1, 0) + isk.shown("standard input", 2, 54),
       stderr: problems("standard input", ["at byte 53: skipped 1 byte outside any message"]),
     }
   })
@@ -453,11 +434,11 @@ test "a NAK before a readout that has its own line is stray" with scenarios {
 
 test "a block after two NAKs, or after a message that was cut off, is no repeat" with scenarios {
   capture = concat([
-    lgz().replace("12.", "13."),
+    lgz.bytes().replace("12.", "13."),
     "\u{15}",
-    repeat_of(lgz_data),
+    lgz.repeat(),
     "/ISK5MT174\r\n\u{2}0.0.0(0815)\r\n1.8.0(",
-    repeat_of(isk_data),
+    isk.repeat(),
   ])
   with_tool(() => {
     expect run_command("", input: capture) == CommandResult {
@@ -473,15 +454,13 @@ test "a block after two NAKs, or after a message that was cut off, is no repeat"
   })
 }
 
-const seven_kwh = "1.8.0(7*kWh)\r\n!\r\n"
-
 // `head` ends where a second meter's STX was lost. That meter's block follows, and is sent again.
 fn without_stx(head: Str, data: Str) -> List<u8> {
   concat([head, data_block(data)[1..], repeat_of(data)])
 }
 
 test "one meter's repeat isn't shown under the name of a meter that was cut off" with scenarios {
-  capture = without_stx("/LGZ4\r\n\u{2}1.8.0(00/?!\r\n/ISK5MT174\r", seven_kwh)
+  capture = without_stx("/LGZ4\r\n\u{2}1.8.0(00/?!\r\n/ISK5MT174\r", seven_kwh.data)
   with_tool(() => {
     expect run_command("", input: capture) == CommandResult {
       exit_code: 1,
@@ -498,9 +477,9 @@ test "one meter's repeat isn't shown under the name of a meter that was cut off"
 test "a second meter is noticed with no request, no slash or an unusual name" with scenarios {
   head = "/ISK5MT174\r\n\u{2}0.0.0(00471"
   with_tool(() => {
-    write_file("a.cap", without_stx("{head}100)\r\n1./LGZ4ZMD\r", isk_data))
-    write_file("b.cap", without_stx("{head}100)\r\n1./?!\r\nLGZ4ZMD\r\n\u{6}050\r\n", isk_data))
-    write_file("c.cap", without_stx("{head}/abc5\r\n", isk_data) + readout("/LGZ4ZMD", seven_kwh))
+    write_file("a.cap", without_stx("{head}100)\r\n1./LGZ4ZMD\r", isk.data))
+    write_file("b.cap", without_stx("{head}100)\r\n1./?!\r\nLGZ4ZMD\r\n\u{6}050\r\n", isk.data))
+    write_file("c.cap", without_stx("{head}/abc5\r\n", isk.data) + seven_kwh.bytes())
 
     outcome = run_command("--csv a.cap b.cap c.cap")
     expect outcome.stdout == lines([values_header, "c.cap,3,/LGZ4ZMD,1.8.0,1,7,kWh"])
@@ -545,7 +524,7 @@ test "half a readout isn't shown, even if it passes its check" with scenarios {
 
 test "a good repeat of a block with no closing ! is shown" with scenarios {
   capture = readout("/LGZ4ZMD", "F.F(05)\r\n")
-    + repeat_of("F.F(05)\r\nC.1.0(0042)\r\n{seven_kwh}")
+    + repeat_of("F.F(05)\r\nC.1.0(0042)\r\n{seven_kwh.data}")
     + readout("/ISK5MT174", "0.0.0(0815)\r\n1.8.0(007.0*kWh)\r\n")
   with_tool(() => {
     expect run_command("--csv", input: capture) == CommandResult {
@@ -564,33 +543,18 @@ test "a good repeat of a block with no closing ! is shown" with scenarios {
   })
 }
 
-fn seven_kwh_table(offset: Int) -> Text {
-  lines([
-    "standard input: message 1 at byte {offset} from /LGZ4ZMD",
-    "ADDRESS  VALUE  UNIT",
-    "1.8.0    7      kWh",
-    "",
-  ])
-}
-
 test "noise before STX is reported, and loses neither a readout nor a repeat" with scenarios {
   capture = concat([
     "/LGZ4ZMD\r\n\u{6}040\r\n\u{7f}",
-    data_block(seven_kwh),
+    seven_kwh.block(),
     "/ISK5MT174\r\n\u{7}050\r\n",
-    data_block(isk_data).replace("007", "006"),
-    repeat_of(isk_data),
+    isk.block().replace("007", "006"),
+    isk.repeat(),
   ])
   with_tool(() => {
     expect run_command("", input: capture) == CommandResult {
       exit_code: 1,
-      stdout: seven_kwh_table(0) + lines([
-        "standard input: message 3 at byte 93 from /ISK5MT174",
-        "ADDRESS  VALUE  UNIT",
-        "0.0.0    0815",
-        "1.8.0    007.0  kWh",
-        "",
-      ]),
+      stdout: seven_kwh.shown("standard input", 1, 0) + isk.shown("standard input", 3, 93),
       stderr: problems("standard input", [
         "at byte 16: skipped 1 byte between a meter's line and STX",
         "at byte 49: skipped 4 bytes between a meter's line and STX",
@@ -602,9 +566,10 @@ test "noise before STX is reported, and loses neither a readout nor a repeat" wi
 }
 
 test "an acknowledgement that's echoed isn't a problem" with scenarios {
-  capture = concat(["/?!\r\n/LGZ4ZMD\r\n\u{6}040\r\n\u{6}040\r\n", data_block(seven_kwh)])
+  capture = concat(["/?!\r\n/LGZ4ZMD\r\n\u{6}040\r\n\u{6}040\r\n", seven_kwh.block()])
   with_tool(() => {
-    expect run_command("", input: capture) == CommandResult { stdout: seven_kwh_table(5) }
+    expect run_command("", input: capture)
+      == CommandResult { stdout: seven_kwh.shown("standard input", 1, 5) }
   })
 }
 
