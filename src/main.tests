@@ -3,7 +3,7 @@ import server/scenarios { CommandResult, run_command, start_command, write_file 
 import ./command/helpers {
   Sample, good, isk, lgz, lines, problems, seven_kwh, tiny, values_header, with_tool,
 }
-import ./samples { data_block, readout, repeat_of }
+import ./samples { data_block, readout, repeat_of, run_together }
 
 test "a readout becomes a table" with scenarios {
   data = "0.0.0(00471100)\r\n1.8.0(001234.50*kWh)\r\n1.6.0(02.50*kW)(2701061215)\r\nC.5()\r\n!\r\n"
@@ -454,13 +454,9 @@ test "a block after two NAKs, or after a message that was cut off, is no repeat"
   })
 }
 
-// `head` ends where a second meter's STX was lost. That meter's block follows, and is sent again.
-fn without_stx(head: Str, data: Str) -> List<u8> {
-  concat([head, data_block(data)[1..], repeat_of(data)])
-}
-
 test "one meter's repeat isn't shown under the name of a meter that was cut off" with scenarios {
-  capture = without_stx("/LGZ4\r\n\u{2}1.8.0(00/?!\r\n/ISK5MT174\r", seven_kwh.data)
+  capture = run_together("/LGZ4\r\n\u{2}1.8.0(00", "/?!\r\n/ISK5MT174\r", seven_kwh.data)
+    + seven_kwh.repeat()
   with_tool(() => {
     expect run_command("", input: capture) == CommandResult {
       exit_code: 1,
@@ -476,10 +472,13 @@ test "one meter's repeat isn't shown under the name of a meter that was cut off"
 
 test "a second meter is noticed with no request, no slash or an unusual name" with scenarios {
   head = "/ISK5MT174\r\n\u{2}0.0.0(00471"
+  no_request = run_together("{head}100)\r\n1.", "/LGZ4ZMD\r", isk.data)
+  no_slash = run_together("{head}100)\r\n1.", "/?!\r\nLGZ4ZMD\r\n\u{6}050\r\n", isk.data)
+  unusual = run_together(head, "/abc5\r\n", isk.data)
   with_tool(() => {
-    write_file("a.cap", without_stx("{head}100)\r\n1./LGZ4ZMD\r", isk.data))
-    write_file("b.cap", without_stx("{head}100)\r\n1./?!\r\nLGZ4ZMD\r\n\u{6}050\r\n", isk.data))
-    write_file("c.cap", without_stx("{head}/abc5\r\n", isk.data) + seven_kwh.bytes())
+    write_file("a.cap", no_request + isk.repeat())
+    write_file("b.cap", no_slash + isk.repeat())
+    write_file("c.cap", unusual + isk.repeat() + seven_kwh.bytes())
 
     outcome = run_command("--csv a.cap b.cap c.cap")
     expect outcome.stdout == lines([values_header, "c.cap,3,/LGZ4ZMD,1.8.0,1,7,kWh"])

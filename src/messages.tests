@@ -1,11 +1,14 @@
-import ./samples { data_block, reading_with_xor, readout, readout_with_check, repeat_of }
+import ./samples {
+  data_block, reading_with_xor, readout, readout_with_check, repeat_of, run_together,
+}
 
 const first_meter = "/ISK5MT174"
 const first_data = "1.8.0(0012.50*kWh)\r\nC.3(500*imp/kWh)\r\n0.9.1(120000)\r\n!\r\n"
 const second_meter = "/LGZ4ZMD"
+const second_data = "2.8.0(007)\r\n!\r\n"
 
 fn first() -> List<u8> { readout(first_meter, first_data) }
-fn second() -> List<u8> { readout(second_meter, "2.8.0(007)\r\n!\r\n") }
+fn second() -> List<u8> { readout(second_meter, second_data) }
 
 // The meter of each message that gave readings.
 fn accepted_meters(capture: [u8]) -> List<Text> {
@@ -141,25 +144,23 @@ test "an intact readout is accepted if its meter's name has a closing parenthesi
   expect accepted_meters(readout("/ABC5Type 1)", first_data)) == ["/ABC5Type 1)"]
 }
 
-// One meter is cut off, and the next one's STX is lost or damaged, so their blocks run together.
-fn run_together(size: Int, next_meter: Str, has_request: Bool) -> List<u8> {
-  opening = if has_request { "/?!\r\n{next_meter}\r\n\u{6}050\r\n" } else { "{next_meter}\r\n" }
-  block = data_block("2.8.0(007)\r\n!\r\n").replace([0x02], each("", "B", "\0"))
-  concat([first()[..size], opening, block])
+// All that comes before a readout's STX.
+fn opening_of(meter: Str, has_request: Bool) -> Text {
+  if has_request { "/?!\r\n{meter}\r\n\u{6}050\r\n" } else { "{meter}\r\n" }
 }
 
 test "a repeat isn't credited to a meter that was cut off before another began" {
   size = each(first_meter.size + 3..first().size - 1)
-  again = repeat_of("2.8.0(007)\r\n!\r\n")
-  capture = concat([run_together(size, second_meter, each(false, true)), again, again])
+  opening = opening_of(second_meter, has_request: each(false, true))
+  again = repeat_of(second_data)
+  capture = run_together(first()[..size], opening, second_data, each("", "B", "\0")) + again + again
   expect refusals(capture) is [_, :no_identification, :no_identification]
 }
 
 // Whether the next meter's repeat is shown, wherever the first meter was cut off.
 fn is_ever_shown_after(opening: [u8]) -> Bool {
-  data = "2.8.0(007)\r\n!\r\n"
   for size in first_meter.size + 3..first().size - 1 {
-    capture = concat([first()[..size], opening, data_block(data)[1..], repeat_of(data)])
+    capture = run_together(first()[..size], opening, second_data) + repeat_of(second_data)
 
     // By chance, the two may make one well-formed block that passes its check, as with C.3(/?!).
     if decode(capture)[0].outcome is :accepted(_) { continue }
@@ -190,10 +191,11 @@ test "the next meter is noticed by its request, whatever is left of its line" {
 }
 
 test "a repeat is shown if the meter that began again is the same one, unless it had a request" {
-  again = repeat_of(first_data)
-  expect accepted_meters(run_together(20, first_meter, has_request: false) + again)
-    == ["/ISK5MT174"]
-  expect accepted_meters(run_together(20, first_meter, has_request: true) + again) == []
+  has_request = each(false, true)
+  opening = opening_of(first_meter, has_request)
+  capture = run_together(first()[..20], opening, second_data, each("", "B", "\0"))
+  expect accepted_meters(capture + repeat_of(first_data))
+    == if has_request { [] } else { ["/ISK5MT174"] }
 }
 
 test "an accepted block's repeat is shown, even if an address looks like a meter" {

@@ -28,3 +28,9 @@ pub fn readout_with_check(meter: Str, check: u8) -> List<u8> {
 
 // The reader's NAK, and the block that the meter then sends.
 pub fn repeat_of(data: [u8]) -> List<u8> { concat([[0x15], data_block(data)]) }
+
+// Two meters whose blocks run together. `head` is the first, which is cut off, and `opening` is all
+// that comes before the second one's STX. That STX is lost, or arrives as `damaged_stx`.
+pub fn run_together(head: [u8], opening: [u8], data: [u8], damaged_stx: Str = "") -> List<u8> {
+  concat([head, opening, damaged_stx, data_block(data)[1..]])
+}
