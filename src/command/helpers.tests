@@ -54,3 +54,8 @@ pub const seven_kwh = Sample {
 
 // The tiny readout and a byte of filler, which make 25 bytes.
 pub fn good() -> List<u8> { tiny.bytes() + ['\n'] }
+
+// A readout that fails its check.
+pub fn damaged() -> List<u8> {
+  readout("/ABC5X", "1.8.0(0007.0*kWh)\r\n!\r\n").replace("7", "8")
+}
