@@ -8,6 +8,28 @@ fn outline(capture: [u8]) -> Text {
 
 fn good() -> List<u8> { readout("/LGZ4ZMD", "2.8.0(007*kWh)\r\n!\r\n") }
 
+// What the meter sends when it's asked for that readout again.
+fn block_with_check(check: u8) -> List<u8> { copy readout_with_check("", check)[2..] }
+
+table Scrap | bytes: [u8] {
+  stx       | [0x02]
+  etx       | [0x03]
+  ack       | [0x06]
+  line      | "/ABC5\r\n"
+  request   | "/?!"
+  open      | "1.8.0("
+  unit      | "/kWh)"
+  line_end  | "\r\n"
+}
+
+test "a problem says which bytes it's about" {
+  whole = good()
+  capture = concat(["\r\nxy", whole, whole[..whole.size - 1], whole, "/?!z\n"])
+  spans = describe(capture)
+    .filter_map(item => if item is :problem(about, _) { (about.start, about.end) } else { none })
+  expect whole.size == 32 and spans == [(2, 4), (36, 67), (102, 104)]
+}
+
 test "no check character is reported as a stray byte" {
   first = readout_with_check("/ISK5", u8(each(0..128)))
   expect outline(first + good() + first) == "TTT"
@@ -29,33 +51,6 @@ test "a message that lost its start is reported" {
   expect outline(concat([good(), whole[at..], good()])) == "T{problems}T"
 }
 
-table Scrap | bytes: [u8] {
-  stx       | [0x02]
-  etx       | [0x03]
-  ack       | [0x06]
-  line      | "/ABC5\r\n"
-  request   | "/?!"
-  open      | "1.8.0("
-  unit      | "/kWh)"
-  line_end  | "\r\n"
-}
-
-test "no noise before a good readout loses it" (scraps: List<Scrap>, noise: List<u8>) {
-  before = scraps.flat_map(scrap => copy scrap.bytes) + noise
-  :table(heading, table) =
-    try arrange(describe(before + good()), :tables).last() else panic("it was lost")
-  expect heading.ends_with("at byte {before.size} from /LGZ4ZMD")
-  expect table == "ADDRESS  VALUE  UNIT\n2.8.0    007    kWh\n"
-}
-
-test "a problem says which bytes it's about" {
-  whole = good()
-  capture = concat(["\r\nxy", whole, whole[..whole.size - 1], whole, "/?!z\n"])
-  spans = describe(capture)
-    .filter_map(item => if item is :problem(about, _) { (about.start, about.end) } else { none })
-  expect whole.size == 32 and spans == [(2, 4), (36, 67), (102, 104)]
-}
-
 test "no byte can be lost from a block, or from the slash after it, without a problem" {
   first = readout_with_check("/ISK5", u8(each(0..128)))
   for at in "/ISK5\r\n".size..=first.size {
@@ -65,8 +60,13 @@ test "no byte can be lost from a block, or from the slash after it, without a pr
   }
 }
 
-// What the meter sends when it's asked for that readout again.
-fn block_with_check(check: u8) -> List<u8> { copy readout_with_check("", check)[2..] }
+test "no noise before a good readout loses it" (scraps: List<Scrap>, noise: List<u8>) {
+  before = scraps.flat_map(scrap => copy scrap.bytes) + noise
+  :table(heading, table) =
+    try arrange(describe(before + good()), :tables).last() else panic("it was lost")
+  expect heading.ends_with("at byte {before.size} from /LGZ4ZMD")
+  expect table == "ADDRESS  VALUE  UNIT\n2.8.0    007    kWh\n"
+}
 
 test "no check character, right or wrong, loses a repeat or the message after it" {
   check = u8(each(0..128))
