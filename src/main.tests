@@ -1,6 +1,6 @@
 // Tests the command line, files and streams. The tests of what the command prints are in command/.
 import server/scenarios { CommandResult, run_command, start_command, write_file }
-import ./command/helpers { good, problems, tiny, with_tool }
+import ./command/helpers { Sample, good, problems, seven_kwh, tiny, with_tool }
 
 fn expect_wrong(arguments: Str, reason: Str) {
   outcome = run_command(arguments, input: good())
@@ -23,6 +23,19 @@ test "a wrong --pick gives no output" with scenarios {
     expect_wrong("--pick é", "isn't printable ASCII")
     expect_wrong("--pick F.F --pick=F.F", "--pick was given twice")
     expect_wrong("--pick", "needs a value")
+  })
+}
+
+test "files and standard input are decoded in the order that they're named" with scenarios {
+  piped = Sample { ..seven_kwh, meter: "/ISK5" }
+  with_tool(() => {
+    write_file("a.cap", seven_kwh.bytes())
+    write_file("empty.cap", "")
+    expect run_command("a.cap empty.cap -", input: piped.bytes()) == CommandResult {
+      exit_code: 1,
+      stdout: seven_kwh.shown("a.cap", 1, 0) + piped.shown("standard input", 1, 0),
+      stderr: problems("empty.cap", ["no readout found"]),
+    }
   })
 }
 

@@ -62,3 +62,24 @@ test "a line break in a file's name doesn't break its row" with scenarios {
       == CommandResult { stdout: lines([values_header, "a\u{fffd}\u{fffd}b,1,/ISK5,F.F,1,00,x"]) }
   })
 }
+
+test "a check character that looks like STX, ETX, NAK, a slash or NUL costs no row" with scenarios {
+  capture = concat([
+    "/ABC5M1\r\n\u{2}C.1(1000*V)\r\n!\r\n\u{3}\u{2}",
+    "/ABC5M2\r\n\u{2}C.1(1001*V)\r\n!\r\n\u{3}\u{3}",
+    "/ABC5M3\r\n\u{2}C.1(108E*kW)\r\n!\r\n\u{3}\u{15}",
+    "/ABC5M4\r\n\u{2}C.1(00F*kW)\r\n!\r\n\u{3}/",
+    "/ABC5M5\r\n\u{2}C.1(1000*kWh)\r\n!\r\n\u{3}\0",
+  ])
+  stdout = lines([
+    values_header,
+    "standard input,1,/ABC5M1,C.1,1,1000,V",
+    "standard input,2,/ABC5M2,C.1,1,1001,V",
+    "standard input,3,/ABC5M3,C.1,1,108E,kW",
+    "standard input,4,/ABC5M4,C.1,1,00F,kW",
+    "standard input,5,/ABC5M5,C.1,1,1000,kWh",
+  ])
+  with_tool(() => {
+    expect run_command("--csv", input: capture) == CommandResult { stdout }
+  })
+}

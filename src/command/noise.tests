@@ -53,3 +53,11 @@ test "an acknowledgement that's echoed isn't a problem" with scenarios {
       == CommandResult { stdout: seven_kwh.shown("standard input", 1, 5) }
   })
 }
+
+test "acknowledgements that differ aren't a problem" with scenarios {
+  capture = concat(["/?00471100!\r\n/LGZ4ZMD\r\n\u{6}040\r\n\u{6}000\r\n", seven_kwh.block()])
+  with_tool(() => {
+    expect run_command("", input: capture)
+      == CommandResult { stdout: seven_kwh.shown("standard input", 1, 13) }
+  })
+}

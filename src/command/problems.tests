@@ -1,6 +1,6 @@
 // What the command reports of refused messages and stray bytes.
 import server/scenarios { CommandResult, run_command, write_file }
-import ./helpers { good, problems, tiny, with_tool }
+import ./helpers { good, lines, problems, seven_kwh, tiny, values_header, with_tool }
 import /src/samples { data_block, readout }
 
 fn expect_problem(capture: [u8], problem: Str) {
@@ -46,6 +46,38 @@ test "a capture that's one byte short isn't taken for two readouts" with scenari
       stdout: tiny.shown("in", 2, 21),
       stderr: problems("in", [
         "message 1 at byte 0 from /ABC5: refused: cut off before the check character",
+      ]),
+    }
+  })
+}
+
+test "the next readout keeps its slash, even if that would pass the first one's check"
+    with scenarios {
+  capture = concat(["/ABC5\r\n\u{2}C.1(00F*kW)\r\n!\r\n\u{3}", seven_kwh.bytes()])
+  with_tool(() => {
+    expect run_command("", input: capture) == CommandResult {
+      exit_code: 1,
+      stdout: seven_kwh.shown("standard input", 2, 25),
+      stderr: problems("standard input", [
+        "message 1 at byte 0 from /ABC5: refused: cut off before the check character",
+      ]),
+    }
+  })
+}
+
+test "a block with an added NUL, or one that's cut off in a unit, gives no row" with scenarios {
+  capture = concat([
+    readout("/ABC5", "F.F(00)\r\n1.8.0(1\u{0}2*kWh)\r\n!\r\n"),
+    "/ISK5\r\n\u{2}C.3(500*imp/kWh",
+    seven_kwh.bytes(),
+  ])
+  with_tool(() => {
+    expect run_command("--csv", input: capture) == CommandResult {
+      exit_code: 1,
+      stdout: lines([values_header, "standard input,3,/LGZ4ZMD,1.8.0,1,7,kWh"]),
+      stderr: problems("standard input", [
+        "message 1 at byte 0 from /ABC5: refused: byte 24: a byte that isn't printable ASCII",
+        "message 2 at byte 38 from /ISK5: refused: cut off before ETX",
       ]),
     }
   })

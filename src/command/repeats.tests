@@ -211,3 +211,23 @@ test "a second meter is noticed with no request, no slash or an unusual name" wi
     expect outcome.exit_code == 1 and outcome.stderr.count("refused: no identification line") == 3
   })
 }
+
+test "a unit that lost its ) may be another meter, but the meter's own line isn't" with scenarios {
+  capture = repaired("/ISK5", "C.3(500*imp/kWh)", ")", "5")
+    + run_together("/LGZ4ZMD\r\n\u{2}1.8.", "/LGZ4ZMD\r\n", seven_kwh.data)
+    + seven_kwh.repeat()
+  with_tool(() => {
+    expect run_command("--csv", input: capture) == CommandResult {
+      exit_code: 1,
+      stdout: lines([values_header, "standard input,4,/LGZ4ZMD,1.8.0,1,7,kWh"]),
+      stderr: problems("standard input", [
+        "message 1 at byte 0 from /ISK5: refused: "
+          + "the check character is 0x6d, but the data gives 0x71",
+        "at byte 31: skipped 1 byte outside any message",
+        "message 2 at byte 32: refused: no identification line",
+        "message 3 at byte 56 from /LGZ4ZMD: refused: "
+          + "the check character is 0x53, but the data gives 0x44",
+      ]),
+    }
+  })
+}
