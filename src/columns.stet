@@ -1,5 +1,5 @@
 // Lays out a message's readings as a table.
-import ./registers { Reading }
+import ./parser { Reading }
 
 // The longest value that the standard allows. A longer cell is shown whole, but doesn't widen its
 // column, since every other row would have to be padded to match.
@@ -60,8 +60,8 @@ fn measure(readings: [Reading]) -> Widths {
 
 // Nothing pads the end of a line, so any spaces there are the meter's.
 fn format_line(address: [u8], value: [u8], unit: [u8], widths: Widths) -> Text {
-  proved require registers.is_printable(address) and registers.is_printable(value)
-  proved require registers.is_printable(unit)
+  proved require parser.is_printable(address) and parser.is_printable(value)
+  proved require parser.is_printable(unit)
   claim is_line_of(result, address, value, unit)
 
   first_gap = if value.is_empty() and unit.is_empty() {

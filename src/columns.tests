@@ -41,13 +41,13 @@ test "every cell is printed whole, under its own heading" (registers: List<Cells
 
 test "a cell that's too wide for its column is shown whole, and moves only its own row" {
   long = "7".repeat(129)
-  expect format_table(registers.parse("{long}(1*V)a({long}*kW)b(2*A)"))
+  expect format_table(parser.parse("{long}(1*V)a({long}*kW)b(2*A)"))
     == "ADDRESS  VALUE  UNIT\n{long}  1      V\na        {long}  kW\nb        2      A\n"
 }
 
 test "the longest value that the standard allows still lines up" {
   long = "7".repeat(128)
-  expect format_table(registers.parse("a({long}*kW)b(2*A)"))
+  expect format_table(parser.parse("a({long}*kW)b(2*A)"))
     == "ADDRESS  {"VALUE".pad_end(128)}  UNIT\na        {long}  kW\nb        {"2".pad_end(128)}  A\n"
 }
 

@@ -3,7 +3,7 @@ import ./framing { Block, etx, stx }
 import ./grammar { is_well_formed }
 import ./identification { Identification }
 import ./noise
-import ./registers { Malformed, Reading }
+import ./parser { Malformed, Reading }
 import ./repeats
 import ./strays
 
@@ -56,7 +56,7 @@ spec fn is_faithful(capture: [u8], block: Block, meter: Identification?, outcome
     :accepted(readings) => passes_check(capture, block)
       and meter is not none
       and is_well_formed(capture[block.start + 1..block.end])
-      and registers.are_readings_of(capture[block.start + 1..block.end], readings)
+      and parser.are_readings_of(capture[block.start + 1..block.end], readings)
       and grammar.has_closing_mark(capture[block.start + 1..block.end])
     :refused(:unverified(:no_etx)) => capture.get(block.end) != etx
     :refused(:unverified(:no_check_character)) => capture.get(block.end) == etx
@@ -114,7 +114,7 @@ pub fn decode(capture: [u8]) -> List<Message> {
   claim every i, message in result { is_attributed(capture, result.get(i - 1), message) }
 
   claim every message in result {
-    if message.meter is some(meter) { registers.is_printable(meter.line) }
+    if message.meter is some(meter) { parser.is_printable(meter.line) }
   }
 
   // No message is lost, whatever came before it, and none is given twice.
@@ -187,15 +187,11 @@ fn decode_block(capture: [u8], block: Block, meter: Identification?) -> Outcome 
   if meter is none { return :refused(:no_identification) }
 
   data = capture[block.start + 1..block.end]
-  readings = registers.parse(data) catch malformed { return :refused(:malformed(malformed)) }
+  readings = parser.parse(data) catch malformed { return :refused(:malformed(malformed)) }
 
   // Damage can put an ETX in the middle of a block, and the next byte may happen to pass for the
   // check character. Only the closing ! shows that the block is whole.
-  if registers.ends_with_closing_mark(data) {
-    :accepted(readings)
-  } else {
-    :refused(:no_closing_mark)
-  }
+  if parser.ends_with_closing_mark(data) { :accepted(readings) } else { :refused(:no_closing_mark) }
 }
 
 fn check_failure(capture: [u8], block: Block) -> CheckFailure? {
@@ -276,7 +272,7 @@ pub proof fn good_readout_is_never_lost(
 
   claim any message in decode(capture) {
     message.outcome is :accepted(readings)
-      and registers.are_readings_of(capture[open + 1..close], readings)
+      and parser.are_readings_of(capture[open + 1..close], readings)
       and message.meter is some(meter)
       and meter.start == start
       and meter.line == capture[start..end]
@@ -332,7 +328,7 @@ pub proof fn good_repeat_is_never_lost(
   claim any message in decode(capture) {
     message.block.start == open
       and message.outcome is :accepted(readings)
-      and registers.are_readings_of(capture[open + 1..close], readings)
+      and parser.are_readings_of(capture[open + 1..close], readings)
       and message.meter is some(meter)
       and meter.line == capture[start..end]
   }

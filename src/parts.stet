@@ -1,6 +1,6 @@
 // Groups a readout's readings into registers. A register is a reading with an address, and the
 // readings without one that follow it. These are its parts, numbered from 1.
-import ./registers { Reading }
+import ./parser { Reading }
 
 // `address` is the register's, and the value and the unit are the part's own.
 pub data Part { address: [u8], number: Int, value: [u8], unit: [u8] }

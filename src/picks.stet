@@ -1,11 +1,11 @@
 // Reads the names that --pick takes, and finds the part of a register that each one names.
 import ./parts { register_from }
-import ./registers { Reading }
+import ./parser { Reading }
 
 // `text` is the name as it was typed.
 pub type Name { pub readonly text: Text, address: Text, part: Size }
   where not address.is_empty() and part >= 1
-  claim registers.is_printable(@text.bytes)
+  claim parser.is_printable(@text.bytes)
 
 pub table BadName | message: LogLine {
   no_address      | "a name has no address"

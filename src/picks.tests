@@ -1,4 +1,4 @@
-import ./registers
+import ./parser
 
 test "a name is an address, and then perhaps a part" {
   expect parse_names("1.8.0,1-1:1.6.0*01/2, a /007") == [
@@ -17,7 +17,7 @@ expect parse_names(
 
 // The value and the unit with a bar between them, or else the word for the gap.
 fn picked(block: Str, name: Str) -> Text {
-  match find(registers.parse(block), parse_name(name)) {
+  match find(parser.parse(block), parse_name(name)) {
     :found(value, unit) => "{value.utf8_lossy()}|{unit.utf8_lossy()}"
     :gap(gap) => gap.name
   }

@@ -2,7 +2,7 @@
 import ./framing { etx }
 import ./messages { Message, Refusal }
 import ./noise
-import ./registers { Reading }
+import ./parser { Reading }
 import ./repeats
 import ./strays
 
@@ -13,7 +13,7 @@ pub data Readout { number: Int, heading: Text, meter: [u8], readings: List<Readi
 
 // Such bytes are turned into text with no change.
 pub spec fn Readout.is_printable(self) -> Bool {
-  registers.is_printable(@meter) and every reading in @readings { reading.is_printable() }
+  parser.is_printable(@meter) and every reading in @readings { reading.is_printable() }
 }
 
 pub spec fn are_printable(items: [Item]) -> Bool {
@@ -231,7 +231,7 @@ fn describe_noise(capture: [u8], message: Message) -> Item? {
 spec fn is_printable(message: Message) -> Bool {
   if message.outcome is :accepted(readings) {
     message.meter is some(meter)
-      and registers.is_printable(meter.line)
+      and parser.is_printable(meter.line)
       and every reading in readings { reading.is_printable() }
   }
 }

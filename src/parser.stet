@@ -1,4 +1,4 @@
-// Reads the registers in a data block, such as 1.8.0(001234.50*kWh).
+// Parses a data block into its readings, such as 1.8.0(001234.50*kWh).
 import ./grammar { is_well_formed, place_at }
 
 // Every part is a slice of the block, and is never converted to a number. The address is empty if
