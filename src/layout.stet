@@ -1,6 +1,6 @@
 // Turns what a capture holds into the pieces that are printed for it.
 import ./columns
-import ./parts
+import ./registers
 import ./picks { Gap, Name, Pick }
 import ./report { Item, Readout }
 import ./sheet { Cell }
@@ -31,7 +31,7 @@ pub fn Layout.titles(self) -> List<Text>? {
 // There's one row for each reading, in order, under the address of its register.
 spec fn are_value_rows(pieces: [Piece], readout: Readout) -> Bool {
   pieces.size == readout.readings.size and every at, reading in readout.readings {
-    start = parts.register_start(readout.readings, at)
+    start = registers.register_start(readout.readings, at)
     pieces[at] is :row([
       :number(message),
       :text(meter),
@@ -138,7 +138,7 @@ fn arrange_item(item: Item, layout: Layout) -> List<Piece> {
 fn value_rows(readout: Readout) -> List<Piece> {
   claim are_value_rows(result, readout)
 
-  parts.list(readout.readings).map(part => Piece.row([
+  registers.list(readout.readings).map(part => Piece.row([
     :number(readout.number),
     :text(readout.meter),
     :text(part.address),

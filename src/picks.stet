@@ -1,5 +1,5 @@
 // Reads the names that --pick takes, and finds the part of a register that each one names.
-import ./parts { register_from }
+import ./registers { register_from }
 import ./parser { Reading }
 
 // `text` is the name as it was typed.
@@ -50,7 +50,7 @@ spec fn is_ambiguous(readings: [Reading], name: Name) -> Bool {
     any second in 0..readings.size {
       is_named(readings, first, name)
         and is_named(readings, second, name)
-        and not parts.are_alike(register_from(readings, first), register_from(readings, second))
+        and not registers.are_alike(register_from(readings, first), register_from(readings, second))
     }
   }
 }
@@ -81,10 +81,10 @@ pub fn find(readings: [Reading], name: Name) -> Pick {
 
   first = readings.find_where(reading => matches(reading.address, name.address))
     else return :gap(:missing)
-  register = parts.register_at(readings, first)
+  register = registers.register_at(readings, first)
   for at in first + 1..readings.size {
     if matches(readings[at].address, name.address)
-        and not parts.is_repeat(parts.register_at(readings, at), register) {
+        and not registers.is_repeat(registers.register_at(readings, at), register) {
       return :gap(:ambiguous)
     }
   }
