@@ -4,18 +4,19 @@ import ./parser { Reading }
 // The longest value that the standard allows. A longer cell is shown whole, but doesn't widen its
 // column, since every other row would have to be padded to match.
 const max_width = 128
-const min_gap = 2
+const min_padding = 2
 
 type Width = Int where 0 <= it <= max_width
 type Widths { address: Width, value: Width }
 
 // The line has just these bytes, and spaces that keep them apart. Padding never dwarfs the data.
 spec fn is_line_of(line: Str, address: [u8], value: [u8], unit: [u8]) -> Bool {
-  any first_gap in 0..=130 {
-    any second_gap in 0..=130 {
-      line.bytes == address + spaces(first_gap) + value + spaces(second_gap) + unit + ['\n']
-        and (first_gap >= 2 or (value.is_empty() and unit.is_empty()))
-        and (second_gap >= 2 or unit.is_empty())
+  any address_padding in 0..=130 {
+    any value_padding in 0..=130 {
+      line.bytes
+          == address + spaces(address_padding) + value + spaces(value_padding) + unit + ['\n']
+        and (address_padding >= 2 or (value.is_empty() and unit.is_empty()))
+        and (value_padding >= 2 or unit.is_empty())
     }
   }
 }
@@ -64,21 +65,21 @@ fn format_line(address: [u8], value: [u8], unit: [u8], widths: Widths) -> Text {
   proved require parser.is_printable(unit)
   claim is_line_of(result, address, value, unit)
 
-  first_gap = if value.is_empty() and unit.is_empty() {
+  address_padding = if value.is_empty() and unit.is_empty() {
     0
   } else {
-    gap_after(address, widths.address)
+    padding_after(address, widths.address)
   }
 
-  second_gap = if unit.is_empty() { 0 } else { gap_after(value, widths.value) }
+  value_padding = if unit.is_empty() { 0 } else { padding_after(value, widths.value) }
 
   var line = address.utf8_lossy()
-  line.add(" ".repeat(first_gap))
+  line.add(" ".repeat(address_padding))
   line.add(value.utf8_lossy())
-  line.add(" ".repeat(second_gap))
+  line.add(" ".repeat(value_padding))
   line.add(unit.utf8_lossy())
   line.push('\n')
   line
 }
 
-fn gap_after(cell: [u8], width: Width) -> Int { max(width - cell.size, 0) + min_gap }
+fn padding_after(cell: [u8], width: Width) -> Int { max(width - cell.size, 0) + min_padding }

@@ -12,7 +12,7 @@ table Cell | text: Str {
 
 type Cells { has_address: Bool, value: Cell, unit: Cell? }
 
-// The proofs leave the gaps between cells open, so this is what checks that the columns line up.
+// The proofs leave the padding between cells open, so this is what checks that the columns line up.
 test "every cell is printed whole, under its own heading" (registers: List<Cells>) {
   width = max(registers.map(cells => cells.value.text.size).max() else 0, "VALUE".size)
   var data = "", expected = "ADDRESS  {"VALUE".pad_end(width)}  UNIT\n"

@@ -1,7 +1,7 @@
 // Turns what a capture holds into the pieces that are printed for it.
 import ./columns
 import ./registers
-import ./picks { Gap, Name, Pick }
+import ./picks { Unresolved, Name, Pick }
 import ./report { Item, Readout }
 import ./sheet { Cell }
 
@@ -13,7 +13,7 @@ pub type Piece =
   | table(heading: Str, table: Text)
   | row(List<Cell>)
   | problem(Str)
-  | gap(heading: Str, gap: Gap, name: Str)
+  | unresolved(heading: Str, reason: Unresolved, name: Str)
 
 // The titles of the CSV's columns, or none if the layout isn't CSV.
 pub fn Layout.titles(self) -> List<Text>? {
@@ -52,13 +52,13 @@ spec fn are_value_rows(pieces: [Piece], readout: Readout) -> Bool {
 spec fn are_cells_of(value: Cell, unit: Cell, pick: Pick) -> Bool {
   match pick {
     :found(sent_value, sent_unit) => value == :text(sent_value) and unit == :text(sent_unit)
-    :gap(_) => value == :text([]) and unit == :text([])
+    :unresolved(_) => value == :text([]) and unit == :text([])
   }
 }
 
-spec fn gaps_of(readout: Readout, names: [Name]) -> [Piece] {
-  names.flat_map(name => if picks.find(readout.readings, name) is :gap(gap) {
-    [Piece.gap(readout.heading, gap, name.text)]
+spec fn unresolved_pieces(readout: Readout, names: [Name]) -> [Piece] {
+  names.flat_map(name => if picks.find(readout.readings, name) is :unresolved(reason) {
+    [Piece.unresolved(readout.heading, reason, name.text)]
   } else {
     []
   })
@@ -73,7 +73,7 @@ spec fn is_picked_row(pieces: [Piece], readout: Readout, names: [Name]) -> Bool 
     and (every i, name in names {
       are_cells_of(cells[2 + 2 * i], cells[3 + 2 * i], picks.find(readout.readings, name))
     })
-    and pieces[1..] == gaps_of(readout, names)
+    and pieces[1..] == unresolved_pieces(readout, names)
 }
 
 // The pieces show all of the item, and nothing else.
@@ -91,7 +91,7 @@ spec fn shows(pieces: [Piece], item: Item, layout: Layout) -> Bool {
 }
 
 pub spec fn has_problem(pieces: [Piece]) -> Bool {
-  any piece in pieces { piece is :problem(_) | :gap(_, _, _) }
+  any piece in pieces { piece is :problem(_) | :unresolved(_, _, _) }
 }
 
 // It's a problem, or a readout that has no one value for a name that's picked.
@@ -99,7 +99,7 @@ spec fn needs_report(item: Item, layout: Layout) -> Bool {
   item is :problem(_, _)
     or (item is :readout(readout)
       and layout is :picked(names)
-      and any name in names { picks.find(readout.readings, name) is :gap(_) })
+      and any name in names { picks.find(readout.readings, name) is :unresolved(_) })
 }
 
 pub spec fn are_writable(pieces: [Piece]) -> Bool {
@@ -151,16 +151,17 @@ fn value_rows(readout: Readout) -> List<Piece> {
 fn picked_row(readout: Readout, names: [Name]) -> List<Piece> {
   claim is_picked_row(result, readout, names)
 
-  var cells: List<Cell> = [:number(readout.number), :text(readout.meter)], gaps = List<Piece>()
+  var cells: List<Cell> = [:number(readout.number), :text(readout.meter)]
+  var unresolved = List<Piece>()
   for name in names {
     match picks.find(readout.readings, name) {
       :found(value, unit) => cells.extend([:text(value), :text(unit)])
-      :gap(gap) => {
+      :unresolved(reason) => {
         cells.extend([:text([]), :text([])])
-        gaps.push(:gap(readout.heading, gap, name.text))
+        unresolved.push(:unresolved(readout.heading, reason, name.text))
       }
     }
   }
 
-  [Piece.row(cells)] + gaps
+  [Piece.row(cells)] + unresolved
 }

@@ -48,7 +48,7 @@ spec fn output_for(name: [u8], piece: Piece) -> [u8] {
   match piece {
     :table(heading, table) => name + ": ".bytes + heading.bytes + ['\n'] + table.bytes + ['\n']
     :row(cells) => sheet.line_of([:text(name)] + cells)
-    :problem(_) | :gap(_, _, _) => []
+    :problem(_) | :unresolved(_, _, _) => []
   }
 }
 
@@ -73,7 +73,7 @@ fn print_pieces(name: Str, pieces: [Piece]) -> u8 {
   }
 
   claim if succeeds {
-    io.report.calls.size == pieces.count(piece => piece is :problem(_) | :gap(_, _, _))
+    io.report.calls.size == pieces.count(piece => piece is :problem(_) | :unresolved(_, _, _))
   }
 
   var exit_code = all_decoded
@@ -83,8 +83,8 @@ fn print_pieces(name: Str, pieces: [Piece]) -> u8 {
         :table(heading, table) => add("{name}: {heading}\n{table}\n")
         :row(cells) => add(sheet.format_line([Cell.text(name)] + cells))
         :problem(problem) => exit_code = complain(capture_damaged, "{name}: {problem}")
-        :gap(heading, gap, picked) =>
-          exit_code = complain(value_not_found, "{name}: {heading}: {gap.name}: {picked}")
+        :unresolved(heading, reason, picked) =>
+          exit_code = complain(value_not_found, "{name}: {heading}: {reason.name}: {picked}")
       }
     }
   )

@@ -1,4 +1,5 @@
-// Judges the gap between a meter's line and its STX. The speed changes there, so noise is likely.
+// Judges a block's lead-in, which is the bytes between its meter's line and its STX. The speed
+// changes there, so noise is likely.
 
 const ack: u8 = 0x06
 const max_bytes = 4
@@ -10,57 +11,58 @@ pub const filler = ascii_set_where(c => c is 0 | '\r' | '\n' | ' ')
 pub spec fn is_filler(byte: u8) -> Bool { byte is 0 | '\r' | '\n' | ' ' }
 
 // A capture of both directions has the reader's answer, such as ACK 050, before the data block.
-spec fn is_acknowledgement(gap: [u8], start: Int) -> Bool {
-  0 <= start <= gap.size - 4
-    and gap[start] == 0x06
-    and every at in start + 1..start + 4 { gap[at] is '0'..='9' | 'A'..='Z' | 'a'..='z' }
+spec fn is_acknowledgement(lead_in: [u8], start: Int) -> Bool {
+  0 <= start <= lead_in.size - 4
+    and lead_in[start] == 0x06
+    and every at in start + 1..start + 4 { lead_in[at] is '0'..='9' | 'A'..='Z' | 'a'..='z' }
 }
 
 // The byte at `at` is neither filler nor part of a whole acknowledgement.
-pub spec fn is_noise(gap: [u8], at: Int) -> Bool {
-  0 <= at < gap.size
-    and not is_filler(gap[at])
-    and every start in at - 3..=at { not is_acknowledgement(gap, start) }
+pub spec fn is_noise(lead_in: [u8], at: Int) -> Bool {
+  0 <= at < lead_in.size
+    and not is_filler(lead_in[at])
+    and every start in at - 3..=at { not is_acknowledgement(lead_in, start) }
 }
 
-spec fn count_bytes(gap: [u8], end: Int) -> Int {
-  range_list(0, end).count(at => is_noise(gap, at))
+spec fn count_bytes(lead_in: [u8], end: Int) -> Int {
+  range_list(0, end).count(at => is_noise(lead_in, at))
 }
 
-spec fn count_letters(gap: [u8], end: Int) -> Int {
-  range_list(0, end).count(at => is_noise(gap, at) and gap[at] is 'A'..='Z' | 'a'..='z')
+spec fn count_letters(lead_in: [u8], end: Int) -> Int {
+  range_list(0, end).count(at => is_noise(lead_in, at) and lead_in[at] is 'A'..='Z' | 'a'..='z')
 }
 
 // There are up to four bytes of noise, and at most two of them are letters.
-pub spec fn is_slight(gap: [u8]) -> Bool {
-  count_bytes(gap, gap.size) <= 4 and count_letters(gap, gap.size) <= 2
+pub spec fn is_slight(lead_in: [u8]) -> Bool {
+  count_bytes(lead_in, lead_in.size) <= 4 and count_letters(lead_in, lead_in.size) <= 2
 }
 
-// All of a gap's noise lies from `start` up to `end`, though filler and acknowledgements may too.
+// All of the noise lies from `start` up to `end`, though filler and acknowledgements may too.
 pub data Noise { start: Size, end: Size, bytes: Size, letters: Size }
 
 pub fn Noise.is_slight(self) -> Bool { @bytes <= max_bytes and @letters <= max_letters }
 
-pub fn measure(gap: [u8]) -> Noise {
-  claim result.is_slight() == is_slight(gap)
-  claim result.start <= result.end <= gap.size
-  claim every at in 0..gap.size {
-    if is_noise(gap, at) { result.bytes > 0 and result.start <= at < result.end }
+pub fn measure(lead_in: [u8]) -> Noise {
+  claim result.is_slight() == is_slight(lead_in)
+  claim result.start <= result.end <= lead_in.size
+  claim every at in 0..lead_in.size {
+    if is_noise(lead_in, at) { result.bytes > 0 and result.start <= at < result.end }
   }
 
-  claim result.bytes == 0 or is_noise(gap, result.start)
+  claim result.bytes == 0 or is_noise(lead_in, result.start)
 
   var noise = Noise { start: 0, end: 0, bytes: 0, letters: 0 }, acknowledgement_end = 0
-  for at, byte in gap {
-    invariant noise.bytes == count_bytes(gap, at) and noise.letters == count_letters(gap, at)
+  for at, byte in lead_in {
+    invariant noise.bytes == count_bytes(lead_in, at)
+      and noise.letters == count_letters(lead_in, at)
     invariant noise.start <= noise.end <= at and noise.letters <= noise.bytes <= at
-    invariant acknowledgement_end == 0 or is_acknowledgement(gap, acknowledgement_end - 4)
+    invariant acknowledgement_end == 0 or is_acknowledgement(lead_in, acknowledgement_end - 4)
     invariant acknowledgement_end < at + 4
     invariant every start in 0..at {
-      if is_acknowledgement(gap, start) { start + 4 <= acknowledgement_end }
+      if is_acknowledgement(lead_in, start) { start + 4 <= acknowledgement_end }
     }
 
-    if starts_with_acknowledgement(gap[at..]) { acknowledgement_end = at + 4 }
+    if starts_with_acknowledgement(lead_in[at..]) { acknowledgement_end = at + 4 }
     if at < acknowledgement_end or filler.has(byte) { continue }
     if noise.bytes == 0 { noise.start = at }
     noise.end = at + 1

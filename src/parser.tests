@@ -47,6 +47,7 @@ test "a byte that isn't printable is refused" {
 }
 
 test "an address is kept whole, whatever separates it from the reading before" {
-  gap = each("", " ", "\r\n", "\n \r")
-  expect parsed("{gap}11.8.0(1){gap}01.8.0 (2){gap}C 1(3)") == ["11.8.0|1", "01.8.0 |2", "C 1|3"]
+  separator = each("", " ", "\r\n", "\n \r")
+  expect parsed("{separator}11.8.0(1){separator}01.8.0 (2){separator}C 1(3)")
+    == ["11.8.0|1", "01.8.0 |2", "C 1|3"]
 }

@@ -27,8 +27,8 @@ fn parse_name(text: Str) -> Name {
   Name { text, address, part }
 }
 
-pub type Pick = found(value: [u8], unit: [u8]) | gap(Gap)
-pub type Gap = missing | ambiguous
+pub type Pick = found(value: [u8], unit: [u8]) | unresolved(Unresolved)
+pub type Unresolved = missing | ambiguous
 
 spec fn is_match(sent: [u8], wanted: [u8]) -> Bool {
   sent == wanted or sent == wanted + "*255".bytes or any colon in 0..sent.size {
@@ -50,7 +50,10 @@ spec fn is_ambiguous(readings: [Reading], name: Name) -> Bool {
     any second in 0..readings.size {
       is_named(readings, first, name)
         and is_named(readings, second, name)
-        and not registers.are_alike(register_from(readings, first), register_from(readings, second))
+        and not registers.are_duplicates_spec(
+          register_from(readings, first),
+          register_from(readings, second),
+        )
     }
   }
 }
@@ -62,8 +65,8 @@ spec fn has_part(register: [Reading], part: Int, value: [u8], unit: [u8]) -> Boo
 }
 
 pub fn find(readings: [Reading], name: Name) -> Pick {
-  claim (result is :gap(:ambiguous)) == is_ambiguous(readings, name)
-  claim if result is :gap(:missing) {
+  claim (result is :unresolved(:ambiguous)) == is_ambiguous(readings, name)
+  claim if result is :unresolved(:missing) {
     every start in 0..readings.size {
       if is_named(readings, start, name) { register_from(readings, start).size < name.part }
     }
@@ -80,16 +83,16 @@ pub fn find(readings: [Reading], name: Name) -> Pick {
   }
 
   first = readings.find_where(reading => matches(reading.address, name.address))
-    else return :gap(:missing)
+    else return :unresolved(:missing)
   register = registers.register_at(readings, first)
   for at in first + 1..readings.size {
     if matches(readings[at].address, name.address)
-        and not registers.is_repeat(registers.register_at(readings, at), register) {
-      return :gap(:ambiguous)
+        and not registers.are_duplicates(registers.register_at(readings, at), register) {
+      return :unresolved(:ambiguous)
     }
   }
 
-  reading = register.get(name.part - 1) else return :gap(:missing)
+  reading = register.get(name.part - 1) else return :unresolved(:missing)
   :found(reading.value, reading.unit else [])
 }
 

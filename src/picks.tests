@@ -15,11 +15,11 @@ expect parse_names(
   "a/{each("", "0", "00", "-1", "+1", " 1", "1 ", "1.0", "x", "1/2", "١")}"
 ) fails :bad_part
 
-// The value and the unit with a bar between them, or else the word for the gap.
+// The value and the unit with a bar between them, or else why there is no value.
 fn picked(block: Str, name: Str) -> Text {
   match find(parser.parse(block), parse_name(name)) {
     :found(value, unit) => "{value.utf8_lossy()}|{unit.utf8_lossy()}"
-    :gap(gap) => gap.name
+    :unresolved(reason) => reason.name
   }
 }
 
@@ -51,7 +51,7 @@ test "registers that differ in any way are ambiguous, whichever part is asked fo
   expect picked(block, each("a", "a/2", "a/3", "a/9")) == "ambiguous"
 }
 
-test "repeats count as one" {
+test "duplicates count as one" {
   expect picked("a(1*V)(2)b(0)a(1*V)\r\n(2)a(1*V)(2*)", "a/2") == "2|"
   expect picked("a(1)a(1)", "a/2") == "missing"
 }

@@ -46,7 +46,11 @@ pub fn list(readings: [Reading]) -> List<Part> {
 pub spec fn register_from(readings: [Reading], start: Int) -> [Reading] {
   if not 0 <= start < readings.size { return [] }
   next = readings[start + 1..].find_where(reading => not reading.address.is_empty())
-  if next is some(gap) { readings[start..start + 1 + gap] } else { readings[start..] }
+  if next is some(later_parts) {
+    readings[start..start + 1 + later_parts]
+  } else {
+    readings[start..]
+  }
 }
 
 // The parts of the register that starts at `start`.
@@ -59,7 +63,7 @@ pub fn register_at(readings: [Reading], start: Size) -> [Reading] {
   readings[start..end]
 }
 
-pub spec fn are_alike(first: [Reading], second: [Reading]) -> Bool {
+pub spec fn are_duplicates_spec(first: [Reading], second: [Reading]) -> Bool {
   first.size == second.size and every at in 0..first.size {
     first[at].address == second[at].address
       and first[at].value == second[at].value
@@ -68,8 +72,8 @@ pub spec fn are_alike(first: [Reading], second: [Reading]) -> Bool {
 }
 
 // Whether two registers have the same address, values and units. An empty unit counts as none.
-pub fn is_repeat(register: [Reading], other: [Reading]) -> Bool {
-  claim result == are_alike(register, other)
+pub fn are_duplicates(register: [Reading], other: [Reading]) -> Bool {
+  claim result == are_duplicates_spec(register, other)
 
   if register.size != other.size { return false }
 

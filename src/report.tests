@@ -60,8 +60,8 @@ test "no byte can be lost from a block, or from the slash after it, without a pr
   }
 }
 
-test "no noise before a good readout loses it" (scraps: List<Scrap>, noise: List<u8>) {
-  before = scraps.flat_map(scrap => copy scrap.bytes) + noise
+test "nothing before a good readout loses it" (scraps: List<Scrap>, junk: List<u8>) {
+  before = scraps.flat_map(scrap => copy scrap.bytes) + junk
   :table(heading, table) =
     try arrange(describe(before + good()), :tables).last() else panic("it was lost")
   expect heading.ends_with("at byte {before.size} from /LGZ4ZMD")

@@ -2,7 +2,7 @@
 // with a byte-order mark, as a file's name may.
 import ./csv_reader { Reader, after, at_cell_start, goes_on }
 
-// A cell borrows its text, so a long name or address costs no memory for each row that repeats it.
+// A cell borrows its text, so a long name or address costs no memory for each row that has it.
 pub type Cell = number(Int) | text([u8])
 
 pub spec fn Cell.content(self) -> [u8] {

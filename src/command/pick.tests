@@ -84,7 +84,7 @@ test "a missing name is reported, and isn't filled in from another readout" with
   })
 }
 
-test "an ambiguous name is reported, and a repeat isn't" with scenarios {
+test "an ambiguous name is reported, and a duplicate register isn't" with scenarios {
   capture = readout_of("/EMH5LZQJ", [
     "C.1.0(0042)",
     "0.9.1(120000)",

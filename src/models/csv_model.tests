@@ -88,7 +88,7 @@ test "--pick agrees with the model" (session: List<Sent>, columns: WantedList) w
   var header: List<Text> = ["capture", "message", "meter"]
   for wanted in columns { header.extend([wanted.name(), "{wanted.name()} unit"]) }
 
-  var rows: List<List<Text>> = [header], gaps = List<Text>()
+  var rows: List<List<Text>> = [header], unresolved = List<Text>()
   for index, sent in session {
     var row = row_start(session, index) else continue
     for wanted in columns {
@@ -101,7 +101,7 @@ test "--pick agrees with the model" (session: List<Sent>, columns: WantedList) w
         row.extend([part.value.text, part.unit()])
       } else {
         row.extend(["", ""])
-        gaps.push(
+        unresolved.push(
           "{index + 1} {if matching.size > 1 { "ambiguous" } else { "missing" }}: {wanted.name()}"
         )
       }
@@ -114,13 +114,14 @@ test "--pick agrees with the model" (session: List<Sent>, columns: WantedList) w
     names = columns.map(wanted => wanted.name()).join(",")
     outcome = run_command("--pick '{names}'", input: session.flat_map(sent => sent.bytes()))
     expect csv.rows(outcome.stdout, ',') == rows
-    expect outcome.stderr.lines().filter_map(line => gap_in(line)) == gaps
-    expect outcome.exit_code == if has_problem(session) or not gaps.is_empty() { 1 } else { 0 }
+    expect outcome.stderr.lines().filter_map(line => unresolved_in(line)) == unresolved
+    expect outcome.exit_code
+      == if has_problem(session) or not unresolved.is_empty() { 1 } else { 0 }
   })
 }
 
 // The message's number, the word and the name, if the line reports a name that has no value.
-fn gap_in(line: Str) -> Text? {
+fn unresolved_in(line: Str) -> Text? {
   words = line.words().list()
   [_, _, _, "message", number, .., word, name] = words else return none
   if word is "missing:" | "ambiguous:" { "{number} {word} {name}" } else { none }

@@ -3,14 +3,14 @@ import /src/report
 import /src/samples { data_block }
 
 // What lies before a message, and whether it asks for the block again.
-table Gap    | text: Str        | is_request_to_repeat: Bool {
+table Gap    | text: Str        | asks_for_repeat: Bool {
   nothing    | ""               | false
   idle       | "\r\n\0 "        | false
   nak        | "\u{15}"         | true
   padded_nak | "\r\n\u{15}\0 "  | true
   two_naks   | "\u{15}\n\u{15}" | false
   request    | "/?!\r\n\u{15}"  | false
-  noise      | "\u{15}x"        | false
+  stray      | "\u{15}x"        | false
 }
 
 type Fate = intact | wrong_check | malformed | cut_off
@@ -27,7 +27,7 @@ test "messages and stray bytes agree with the model" (first: Sent, later: List<S
   var capture = List<u8>(), expected = List<Text>(), line: Text? = none, was_cut_off = false
   for index, sent in [first] + later {
     is_repeat =
-      sent.meter is none and line is not none and not was_cut_off and sent.gap.is_request_to_repeat
+      sent.meter is none and line is not none and not was_cut_off and sent.gap.asks_for_repeat
 
     // A block that was cut off takes in all that follows it, up to the next message.
     if sent.gap.text.has(0x15) and not is_repeat and not was_cut_off { expected.push("stray") }
