@@ -1,8 +1,5 @@
 // Finds the data blocks in a capture, and works out their check characters.
-
-pub const stx: u8 = 0x02
-pub const etx: u8 = 0x03
-pub const nak: u8 = 0x15
+import ./protocol { etx, stx }
 
 // Where a data block lies in its capture. `start` is the offset of its STX. `end` is the offset of
 // its ETX, or if it was cut off, of the next STX or the end of the capture.

@@ -1,6 +1,6 @@
 // Finds the line with which a meter names itself, such as /ISK5MT174-0001.
-import ./framing { etx }
-import ./noise { filler, is_filler }
+import ./noise
+import ./protocol { etx, filler, is_filler, nak, stx }
 
 const printable = ascii_set_where(c => c is ' '..='~')
 
@@ -129,7 +129,8 @@ fn find_line_end(before: [u8]) -> Size? {
     }
   }
 
-  slash = try before.find_last_where(byte => byte is '/' | framing.stx | framing.etx | framing.nak)
+  slash =
+    try before.find_last_where(byte => byte is '/' | protocol.stx | protocol.etx | protocol.nak)
   if before[slash] != '/' { return none }
 
   end = before[..before.skip(slash, printable)].trim_end_chars(filler).size

@@ -1,11 +1,11 @@
 // Decodes a capture into messages, each of which gives all of its readings or none.
-import ./framing { Block, etx, stx }
+import ./framing { Block }
 import ./grammar { is_well_formed }
 import ./identification { Identification }
 import ./noise
 import ./parser { Malformed, Reading }
+import ./protocol { etx, stx }
 import ./repeats
-import ./strays
 
 // A repeat has no identification line of its own, so its `meter` is that of the message before it.
 pub data Message { block: Block, meter: Identification?, is_repeat: Bool, outcome: Outcome }
@@ -35,7 +35,7 @@ pub fn Message.end(self) -> Int {
 
 // The byte at `at` is the slash of a request, or of some block's identification line.
 spec fn opens_message(capture: [u8], at: Int) -> Bool {
-  (any end in 0..=capture.size { strays.is_request(capture, at, end) })
+  (any end in 0..=capture.size { protocol.is_request(capture, at, end) })
     or any opening in 0..capture.size {
       capture[opening] == stx
         and any end in 0..opening { identification.identifies(capture[..opening], at, end) }
@@ -213,7 +213,7 @@ fn starts_next_message(capture: [u8], at: Size) -> Bool {
   claim result == opens_message(capture, at)
 
   if capture[at] != '/' { return false }
-  if strays.find_request_end(capture, at) is not none { return true }
+  if protocol.find_request_end(capture, at) is not none { return true }
 
   opening = framing.find_delimiter(capture, at)
   capture.get(opening) == stx and identification.find(capture[..opening])?.start == at
@@ -301,7 +301,7 @@ pub proof fn request_rules_out_repeat(capture: [u8], index: Size, start: Size, e
 
   spec data = capture[decoded[index].block.start + 1..decoded[index].block.end]
 
-  require strays.is_request(data, start, end)
+  require protocol.is_request(data, start, end)
 
   claim not decoded[index + 1].is_repeat
 }

@@ -1,21 +1,9 @@
 // Judges a block's lead-in, which is the bytes between its meter's line and its STX. The speed
 // changes there, so noise is likely.
+import ./protocol { filler, is_acknowledgement, is_filler, starts_with_acknowledgement }
 
-const ack: u8 = 0x06
 const max_bytes = 4
 const max_letters = 2  // Three could be the maker of a meter whose line lost its slash.
-
-// Line ends, and what an idle line leaves in a capture.
-pub const filler = ascii_set_where(c => c is 0 | '\r' | '\n' | ' ')
-
-pub spec fn is_filler(byte: u8) -> Bool { byte is 0 | '\r' | '\n' | ' ' }
-
-// A capture of both directions has the reader's answer, such as ACK 050, before the data block.
-spec fn is_acknowledgement(lead_in: [u8], start: Int) -> Bool {
-  0 <= start <= lead_in.size - 4
-    and lead_in[start] == 0x06
-    and every at in start + 1..start + 4 { lead_in[at] is '0'..='9' | 'A'..='Z' | 'a'..='z' }
-}
 
 // The byte at `at` is neither filler nor part of a whole acknowledgement.
 pub spec fn is_noise(lead_in: [u8], at: Int) -> Bool {
@@ -71,10 +59,4 @@ pub fn measure(lead_in: [u8]) -> Noise {
   }
 
   noise
-}
-
-fn starts_with_acknowledgement(bytes: [u8]) -> Bool {
-  bytes.size >= 4
-    and bytes[0] == ack
-    and bytes[1..4].all(byte => byte.is_digit() or byte.is_letter())
 }

@@ -1,7 +1,5 @@
 // Recognizes the reader's NAK, after which a meter sends its block again without its line.
-import ./framing { nak }
-import ./noise { filler, is_filler }
-import ./strays
+import ./protocol { filler, is_filler, nak }
 
 // From `start` up to `end`, there's one NAK, and otherwise only filler.
 pub spec fn has_lone_nak(bytes: [u8], start: Int, end: Int) -> Bool {
@@ -23,7 +21,7 @@ pub fn asks_again(capture: [u8], start: Size, end: Size) -> Bool {
 // The data holds a request, or what may be the identification line of a meter other than `meter`.
 pub spec fn hints_at_other_meter(data: [u8], meter: [u8]) -> Bool {
   any slash in 0..data.size {
-    (any end in 0..=data.size { strays.is_request(data, slash, end) })
+    (any end in 0..=data.size { protocol.is_request(data, slash, end) })
       or (data[slash] == '/'
         and may_name_maker(data[slash + 1..])
         and not ends_as_reading(data, slash)
@@ -49,7 +47,7 @@ pub fn may_hold_other_meter(data: [u8], meter: [u8]) -> Bool {
 
     if byte is '(' | ')' | '\r' | '\n' { is_closed = byte == ')' }
     if byte != '/' { continue }
-    if strays.find_request_end(data, at) is not none { return true }
+    if protocol.find_request_end(data, at) is not none { return true }
 
     // A slash in a reading, as in (500*imp/KVARH), has a closing parenthesis after it.
     if not is_closed

@@ -1,8 +1,8 @@
 // Says what a capture holds: its accepted readouts, and a line for each problem.
-import ./framing { etx }
 import ./messages { Message, Refusal }
 import ./noise
 import ./parser { Reading }
+import ./protocol { etx }
 import ./repeats
 import ./strays
 
@@ -299,10 +299,10 @@ proof fn clean_gap(capture: [u8], decoded: [Message], index: Int, start: Int, en
     prove end == capture.size or (capture[end] == '/' and capture[end + 1] != '?')
     prove every from in 0..end {
       every to in start + 1..=capture.size {
-        if strays.is_request(capture, from, to) {
+        if protocol.is_request(capture, from, to) {
           start <= from
             and to <= end
-            and strays.is_request(capture[start..end], from - start, to - start)
+            and protocol.is_request(capture[start..end], from - start, to - start)
         }
       }
     }

@@ -1,18 +1,6 @@
-// Finds bytes between messages that may be the remains of a readout, such as an identification line
-// with no data block, or a block that lost its STX.
-import ./noise { filler, is_filler }
-
-const device_address_bytes = ascii_set_where(c => c is '0'..='9' | 'A'..='Z' | 'a'..='z' | ' ')
-
-// A capture of both directions has the reader's request, /?! or /?ADDRESS!, before each readout.
-pub spec fn is_request(bytes: [u8], start: Int, end: Int) -> Bool {
-  0 <= start
-    and start + 3 <= end <= bytes.size
-    and bytes[start] == '/'
-    and bytes[start + 1] == '?'
-    and (every at in start + 2..end - 1 { bytes[at] is '0'..='9' | 'A'..='Z' | 'a'..='z' | ' ' })
-    and bytes[end - 1] == '!'
-}
+// Searches a gap, which is the bytes between two messages, for what may be the remains of a
+// readout, such as an identification line with no data block, or a block that lost its STX.
+import ./protocol { filler, find_request_end, is_filler, is_request }
 
 // The byte at `at` is filler, or part of a request.
 pub spec fn is_skippable(bytes: [u8], at: Int) -> Bool {
@@ -42,18 +30,6 @@ pub fn find(gap: [u8]) -> [u8]? {
   }
 
   if next == gap.size { none } else { gap[next..] }
-}
-
-// Returns the offset after the request that starts at `start`, or none if none starts there.
-pub fn find_request_end(bytes: [u8], start: Size) -> Size? {
-  claim if result is some(end) { is_request(bytes, start, end) }
-  claim every end in 0..=bytes.size {
-    if is_request(bytes, start, end) { result == end }
-  }
-
-  if bytes.get(start) != '/' or bytes.get(start + 1) != '?' { return none }
-  last = bytes.skip(start + 2, device_address_bytes)
-  if bytes.get(last) == '!' { last + 1 } else { none }
 }
 
 test "filler and requests aren't stray" {
