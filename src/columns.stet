@@ -9,7 +9,9 @@ const min_padding = 2
 type Width = Int where 0 <= it <= max_width
 type Widths { address: Width, value: Width }
 
-// The line has just these bytes, and spaces that keep them apart. Padding never dwarfs the data.
+// The line has just these bytes, and spaces that keep them apart. Padding never dwarfs the data:
+// 130 is `max_width + min_padding`, which follows an empty cell in the widest column. The numbers
+// are written out so that a slip in those constants breaks the proof.
 spec fn is_line_of(line: Str, address: [u8], value: [u8], unit: [u8]) -> Bool {
   any address_padding in 0..=130 {
     any value_padding in 0..=130 {

@@ -48,14 +48,14 @@ pub fn find_delimiter(capture: [u8], start: Size) -> Size {
   end
 }
 
-pub spec fn xor_of(bytes: [u8]) -> u8 {
+pub spec fn check_character_spec(bytes: [u8]) -> u8 {
   last = bytes.last() else return 0
-  xor_of(bytes[..bytes.size - 1]) ^ last
+  check_character_spec(bytes[..bytes.size - 1]) ^ last
 }
 
 // Takes the bytes after STX, up to and including ETX.
 pub fn check_character(covered: [u8]) -> u8 {
-  claim result == xor_of(covered)
+  claim result == check_character_spec(covered)
 
   var check: u8 = 0
   for byte in covered { check ^= byte }
@@ -67,7 +67,7 @@ pub fn check_character(covered: [u8]) -> u8 {
 pub proof fn xor_shows_change(sent: [u8], arrived: [u8], at: Int) {
   require sent.size == arrived.size and at >= 0
   require every other in 0..sent.size { (arrived[other] != sent[other]) == (other == at) }
-  claim (xor_of(arrived) != xor_of(sent)) == (at < sent.size)
+  claim (check_character_spec(arrived) != check_character_spec(sent)) == (at < sent.size)
 
   if sent.size > 0 {
     xor_shows_change(sent[..sent.size - 1], arrived[..sent.size - 1], at)

@@ -30,7 +30,7 @@ spec fn is_closed_later(before: [u8], start: Int, end: Int) -> Bool {
 }
 
 // The previous parenthesis on the line is an opening one, and isn't a check character.
-pub spec fn is_opened_earlier(before: [u8], start: Int) -> Bool {
+pub spec fn is_opened_earlier_spec(before: [u8], start: Int) -> Bool {
   start <= before.size and any open in 0..start {
     before[open] == '('
       and (open == 0 or before[open - 1] != etx)
@@ -38,7 +38,7 @@ pub spec fn is_opened_earlier(before: [u8], start: Int) -> Bool {
   }
 }
 
-spec fn starts_as_usual(before: [u8], start: Int, end: Int) -> Bool {
+spec fn has_usual_form_spec(before: [u8], start: Int, end: Int) -> Bool {
   0 <= start
     and start + 4 < end <= before.size
     and before[start + 1] is 'A'..='Z'
@@ -51,7 +51,7 @@ spec fn may_start_line(before: [u8], start: Int, end: Int) -> Bool {
     and before[start] == '/'
     and (every at in start + 1..start + 4 { before[at] is 'A'..='Z' | 'a'..='z' })
     and (not is_closed_later(before, start, end)
-      or (not is_opened_earlier(before, start) and starts_as_usual(before, start, end)))
+      or (not is_opened_earlier_spec(before, start) and has_usual_form_spec(before, start, end)))
 }
 
 // `before` is all that precedes a block's STX, and `start..end` is that block's identification
@@ -61,7 +61,7 @@ pub spec fn identifies(before: [u8], start: Int, end: Int) -> Bool {
     and may_start_line(before, start, end)
     and (every at in start..end { before[at] is ' '..='~' })
     and (every later in start + 1..end { not may_start_line(before, later, end) })
-    and (not is_opened_earlier(before, start) or starts_as_usual(before, start, end))
+    and (not is_opened_earlier_spec(before, start) or has_usual_form_spec(before, start, end))
 }
 
 // `meter` is the block's one identification line, whole, and is none only if there's no such line.
@@ -90,14 +90,14 @@ pub fn find(before: [u8]) -> Identification? {
   var is_closed = false, is_in_parentheses = false
   for start in reverse 0..end {
     invariant is_closed == is_closed_later(before, start, end)
-    invariant is_in_parentheses == (is_closed and is_opened_earlier(before, start))
+    invariant is_in_parentheses == (is_closed and is_opened_earlier_spec(before, start))
     invariant every later in start..end { not may_start_line(before, later, end) }
 
     byte = before[start]
     if byte is not ' '..='~' { break }
     if byte is '(' | ')' {
       is_closed = byte == ')'
-      is_in_parentheses = is_closed and is_inside_reading(before, start)
+      is_in_parentheses = is_closed and is_opened_earlier(before, start)
     }
 
     line = before[start..end]
@@ -107,7 +107,7 @@ pub fn find(before: [u8]) -> Identification? {
     // form tells the rest of a unit, such as /kWh, from a meter's name.
     if not has_usual_form(line) {
       if is_closed { continue }
-      if is_inside_reading(before, start) { return none }
+      if is_opened_earlier(before, start) { return none }
     }
 
     return Identification { start, line }
@@ -149,9 +149,9 @@ fn has_usual_form(line: [u8]) -> Bool {
 }
 
 // Whether a parenthesis on this line is still open at `start`, and isn't a check character.
-fn is_inside_reading(before: [u8], start: Size) -> Bool {
+fn is_opened_earlier(before: [u8], start: Size) -> Bool {
   require start <= before.size
-  claim result == is_opened_earlier(before, start)
+  claim result == is_opened_earlier_spec(before, start)
 
   for at in reverse 0..start {
     if before[at] == '(' { return at == 0 or before[at - 1] != etx }

@@ -47,7 +47,7 @@ fn complain(exit_code: u8, message: Str) -> u8 {
 spec fn output_for(name: [u8], piece: Piece) -> [u8] {
   match piece {
     :table(heading, table) => name + ": ".bytes + heading.bytes + ['\n'] + table.bytes + ['\n']
-    :row(cells) => sheet.line_of([:text(name)] + cells)
+    :row(cells) => sheet.format_line_spec([:text(name)] + cells)
     :problem(_) | :unresolved(_, _, _) => []
   }
 }
@@ -55,7 +55,7 @@ spec fn output_for(name: [u8], piece: Piece) -> [u8] {
 fn print_header(titles: [Text]) {
   proved require sheet.is_writable(titles.map(title => Cell.text(title)))
   claim if succeeds {
-    io.printed() == sheet.line_of(titles.map(title => Cell.text(title)))
+    io.printed() == sheet.format_line_spec(titles.map(title => Cell.text(title)))
   }
 
   io.with_stdout(add => add(sheet.format_line(titles.map(title => Cell.text(title)))))

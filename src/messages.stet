@@ -34,7 +34,7 @@ pub fn Message.end(self) -> Int {
 }
 
 // The byte at `at` is the slash of a request, or of some block's identification line.
-spec fn opens_message(capture: [u8], at: Int) -> Bool {
+spec fn starts_next_message_spec(capture: [u8], at: Int) -> Bool {
   (any end in 0..=capture.size { protocol.is_request(capture, at, end) })
     or any opening in 0..capture.size {
       capture[opening] == stx
@@ -47,8 +47,9 @@ spec fn opens_message(capture: [u8], at: Int) -> Bool {
 spec fn passes_check(capture: [u8], block: Block) -> Bool {
   block.start < block.end < capture.size - 1
     and capture[block.end] == etx
-    and capture[block.end + 1] == framing.xor_of(capture[block.start + 1..block.end + 1])
-    and not opens_message(capture, block.end + 1)
+    and capture[block.end + 1]
+      == framing.check_character_spec(capture[block.start + 1..block.end + 1])
+    and not starts_next_message_spec(capture, block.end + 1)
 }
 
 spec fn is_faithful(capture: [u8], block: Block, meter: Identification?, outcome: Outcome) -> Bool {
@@ -60,9 +61,9 @@ spec fn is_faithful(capture: [u8], block: Block, meter: Identification?, outcome
       and grammar.has_closing_mark(capture[block.start + 1..block.end])
     :refused(:unverified(:no_etx)) => capture.get(block.end) != etx
     :refused(:unverified(:no_check_character)) => capture.get(block.end) == etx
-      and (block.end + 1 == capture.size or opens_message(capture, block.end + 1))
+      and (block.end + 1 == capture.size or starts_next_message_spec(capture, block.end + 1))
     :refused(:unverified(:mismatch(_, _))) => not passes_check(capture, block)
-      and not opens_message(capture, block.end + 1)
+      and not starts_next_message_spec(capture, block.end + 1)
       and capture.get(block.end) == etx
       and block.end + 1 < capture.size
     :refused(:no_identification) => passes_check(capture, block) and meter is none
@@ -82,9 +83,9 @@ spec fn is_repeat_of(capture: [u8], earlier: Message, block: Block) -> Bool {
   earlier.meter is some(meter)
     and start < end < capture.size
     and capture[end] == etx
-    and repeats.has_lone_nak(capture, end + 2, block.start)
+    and repeats.has_lone_nak_spec(capture, end + 2, block.start)
     and (earlier.outcome is :accepted(_)
-      or not repeats.hints_at_other_meter(capture[start + 1..end], meter.line))
+      or not repeats.may_hold_other_meter_spec(capture[start + 1..end], meter.line))
 }
 
 // A repeat has the earlier message's line. Any other message has the line before its block, if any.
@@ -135,7 +136,7 @@ pub fn decode(capture: [u8]) -> List<Message> {
   // Between a repeat and the end of the message before it, there's only filler and the one NAK.
   claim every i in 1..result.size {
     if result[i].is_repeat {
-      repeats.has_lone_nak(capture, result[i - 1].end(), result[i].start())
+      repeats.has_lone_nak_spec(capture, result[i - 1].end(), result[i].start())
     }
   }
 
@@ -165,7 +166,7 @@ fn repeated_meter(capture: [u8], earlier: Message, block: Block) -> Identificati
 
   Block { start, end } = earlier.block
   meter = try earlier.meter
-  if capture.get(end) != etx or not repeats.asks_again(capture, end + 2, block.start) {
+  if capture.get(end) != etx or not repeats.has_lone_nak(capture, end + 2, block.start) {
     return none
   }
 
@@ -191,7 +192,7 @@ fn decode_block(capture: [u8], block: Block, meter: Identification?) -> Outcome 
 
   // Damage can put an ETX in the middle of a block, and the next byte may happen to pass for the
   // check character. Only the closing ! shows that the block is whole.
-  if parser.ends_with_closing_mark(data) { :accepted(readings) } else { :refused(:no_closing_mark) }
+  if parser.has_closing_mark(data) { :accepted(readings) } else { :refused(:no_closing_mark) }
 }
 
 fn check_failure(capture: [u8], block: Block) -> CheckFailure? {
@@ -210,7 +211,7 @@ fn check_failure(capture: [u8], block: Block) -> CheckFailure? {
 // lost a byte. That may have been the check character, so even a slash that matches can't be it.
 fn starts_next_message(capture: [u8], at: Size) -> Bool {
   require at < capture.size
-  claim result == opens_message(capture, at)
+  claim result == starts_next_message_spec(capture, at)
 
   if capture[at] != '/' { return false }
   if protocol.find_request_end(capture, at) is not none { return true }
@@ -225,7 +226,7 @@ spec fn is_good_block(capture: [u8], open: Int, close: Int) -> Bool {
     and capture[open] == stx
     and is_well_formed(capture[open + 1..close])
     and capture[close] == etx
-    and capture[close + 1] == framing.xor_of(capture[open + 1..close + 1])
+    and capture[close + 1] == framing.check_character_spec(capture[open + 1..close + 1])
 }
 
 // A readout as the standard gives it. Its meter's name is `start..end`, and spaces may pad that.
@@ -262,7 +263,7 @@ pub proof fn good_readout_is_never_lost(
   require is_good_readout(capture, start, end, open, close)
 
   // A name that closes the parenthesis of a reading that was cut off looks just like a reading.
-  require not identification.is_opened_earlier(capture[..open], start)
+  require not identification.is_opened_earlier_spec(capture[..open], start)
     or every at in start..end { capture[at] != ')' }
 
   // What comes after it matters only if that could make a check character of / start a message.
@@ -318,8 +319,11 @@ pub proof fn good_repeat_is_never_lost(
 ) {
   require framing.is_block(capture, first) and capture.get(first.end) == etx
   require identification.identifies(capture[..first.start], start, end)
-  require not repeats.hints_at_other_meter(capture[first.start + 1..first.end], capture[start..end])
-  require repeats.has_lone_nak(capture, first.end + 2, open)
+  require not repeats.may_hold_other_meter_spec(
+    capture[first.start + 1..first.end],
+    capture[start..end],
+  )
+  require repeats.has_lone_nak_spec(capture, first.end + 2, open)
   require is_good_block(capture, open, close) and grammar.has_closing_mark(capture[open + 1..close])
   require capture[close + 1] != '/'
     or close + 2 == capture.size

@@ -101,7 +101,7 @@ pub fn parse(block: [u8]) -> List<Reading> {
   readings
 }
 
-pub fn ends_with_closing_mark(block: [u8]) -> Bool {
+pub fn has_closing_mark(block: [u8]) -> Bool {
   claim result == grammar.has_closing_mark(block)
 
   block.trim_end_chars(separators).last() == '!'

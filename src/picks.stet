@@ -1,5 +1,5 @@
 // Reads the names that --pick takes, and finds the part of a register that each one names.
-import ./registers { register_from }
+import ./registers { register_at_spec }
 import ./parser { Reading }
 
 // `text` is the name as it was typed.
@@ -30,7 +30,7 @@ fn parse_name(text: Str) -> Name {
 pub type Pick = found(value: [u8], unit: [u8]) | unresolved(Unresolved)
 pub type Unresolved = missing | ambiguous
 
-spec fn is_match(sent: [u8], wanted: [u8]) -> Bool {
+spec fn matches_spec(sent: [u8], wanted: [u8]) -> Bool {
   sent == wanted or sent == wanted + "*255".bytes or any colon in 0..sent.size {
     sent[colon] == ':'
       and (every at in 0..colon { sent[at] != ':' })
@@ -42,7 +42,7 @@ spec fn is_match(sent: [u8], wanted: [u8]) -> Bool {
 spec fn is_named(readings: [Reading], start: Int, name: Name) -> Bool {
   0 <= start < readings.size
     and not readings[start].address.is_empty()
-    and is_match(readings[start].address, name.address.bytes)
+    and matches_spec(readings[start].address, name.address.bytes)
 }
 
 spec fn is_ambiguous(readings: [Reading], name: Name) -> Bool {
@@ -51,8 +51,8 @@ spec fn is_ambiguous(readings: [Reading], name: Name) -> Bool {
       is_named(readings, first, name)
         and is_named(readings, second, name)
         and not registers.are_duplicates_spec(
-          register_from(readings, first),
-          register_from(readings, second),
+          register_at_spec(readings, first),
+          register_at_spec(readings, second),
         )
     }
   }
@@ -68,7 +68,7 @@ pub fn find(readings: [Reading], name: Name) -> Pick {
   claim (result is :unresolved(:ambiguous)) == is_ambiguous(readings, name)
   claim if result is :unresolved(:missing) {
     every start in 0..readings.size {
-      if is_named(readings, start, name) { register_from(readings, start).size < name.part }
+      if is_named(readings, start, name) { register_at_spec(readings, start).size < name.part }
     }
   }
 
@@ -77,7 +77,7 @@ pub fn find(readings: [Reading], name: Name) -> Pick {
     (any start in 0..readings.size { is_named(readings, start, name) })
       and every start in 0..readings.size {
         if is_named(readings, start, name) {
-          has_part(register_from(readings, start), name.part, value, unit)
+          has_part(register_at_spec(readings, start), name.part, value, unit)
         }
       }
   }
@@ -97,7 +97,7 @@ pub fn find(readings: [Reading], name: Name) -> Pick {
 }
 
 fn matches(sent: [u8], wanted: [u8]) -> Bool {
-  claim result == is_match(sent, wanted)
+  claim result == matches_spec(sent, wanted)
 
   equals_less_suffix(sent, wanted)
     or (sent.cut(':').1 is some(rest) and equals_less_suffix(rest, wanted))

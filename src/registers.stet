@@ -43,7 +43,7 @@ pub fn list(readings: [Reading]) -> List<Part> {
 }
 
 // The readings from `start` up to the next one that has an address.
-pub spec fn register_from(readings: [Reading], start: Int) -> [Reading] {
+pub spec fn register_at_spec(readings: [Reading], start: Int) -> [Reading] {
   if not 0 <= start < readings.size { return [] }
   next = readings[start + 1..].find_where(reading => not reading.address.is_empty())
   if next is some(later_parts) {
@@ -56,7 +56,7 @@ pub spec fn register_from(readings: [Reading], start: Int) -> [Reading] {
 // The parts of the register that starts at `start`.
 pub fn register_at(readings: [Reading], start: Size) -> [Reading] {
   require start < readings.size
-  claim result == register_from(readings, start)
+  claim result == register_at_spec(readings, start)
 
   var end = start + 1
   while end < readings.size and readings[end].address.is_empty() { end += 1 }

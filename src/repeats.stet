@@ -2,16 +2,16 @@
 import ./protocol { filler, is_filler, nak }
 
 // From `start` up to `end`, there's one NAK, and otherwise only filler.
-pub spec fn has_lone_nak(bytes: [u8], start: Int, end: Int) -> Bool {
+pub spec fn has_lone_nak_spec(bytes: [u8], start: Int, end: Int) -> Bool {
   0 <= start and end <= bytes.size and any asked in start..end {
     bytes[asked] == 0x15 and every at in start..end { at == asked or is_filler(bytes[at]) }
   }
 }
 
 // Takes the offsets at which one message ends and the next block starts.
-pub fn asks_again(capture: [u8], start: Size, end: Size) -> Bool {
+pub fn has_lone_nak(capture: [u8], start: Size, end: Size) -> Bool {
   require end <= capture.size
-  claim result == has_lone_nak(capture, start, end)
+  claim result == has_lone_nak_spec(capture, start, end)
 
   if start >= end { return false }
   asked = capture.skip(start, filler)
@@ -19,7 +19,7 @@ pub fn asks_again(capture: [u8], start: Size, end: Size) -> Bool {
 }
 
 // The data holds a request, or what may be the identification line of a meter other than `meter`.
-pub spec fn hints_at_other_meter(data: [u8], meter: [u8]) -> Bool {
+pub spec fn may_hold_other_meter_spec(data: [u8], meter: [u8]) -> Bool {
   any slash in 0..data.size {
     (any end in 0..=data.size { protocol.is_request(data, slash, end) })
       or (data[slash] == '/'
@@ -39,7 +39,7 @@ spec fn ends_as_reading(data: [u8], from: Int) -> Bool {
 // Takes the bytes between a refused block's STX and ETX, and the line that came before them. It
 // doesn't look for a whole line, since the damage that took an STX may have hit the line as well.
 pub fn may_hold_other_meter(data: [u8], meter: [u8]) -> Bool {
-  claim result == hints_at_other_meter(data, meter)
+  claim result == may_hold_other_meter_spec(data, meter)
 
   var is_closed = false
   for at, byte in reverse data {
@@ -85,7 +85,7 @@ test "only one NAK, with any filler around it, asks for a block again" {
   after = each("", "\r\n", "\0 ")
   middle = each("\u{15}", "", "\u{15}\u{15}", "\u{15} \u{15}", "x\u{15}", "\u{15}/?!", "\u{6}")
   gap = "{before}{middle}{after}"
-  expect asks_again("x{gap}\u{2}", 1, 1 + gap.size) == (middle == "\u{15}")
+  expect has_lone_nak("x{gap}\u{2}", 1, 1 + gap.size) == (middle == "\u{15}")
 }
 
 test "a request or a name may be another meter, unless it's a reading or the meter's own line" {

@@ -61,7 +61,7 @@ spec fn is_in_accepted(decoded: [Message], at: Int) -> Bool {
 // The byte at `at` is a NAK, and only filler lies between it and a repeat's STX.
 spec fn is_nak_of_repeat(capture: [u8], decoded: [Message], at: Int) -> Bool {
   capture.get(at) == 0x15 and any message in decoded {
-    message.is_repeat and repeats.has_lone_nak(capture, at, message.block.start)
+    message.is_repeat and repeats.has_lone_nak_spec(capture, at, message.block.start)
   }
 }
 
@@ -165,7 +165,7 @@ pub fn describe(capture: [u8]) -> List<Item> {
 
     // The gap before a repeat has only filler and its NAK.
     prove if message.is_repeat {
-      repeats.has_lone_nak(capture, described, message.block.start)
+      repeats.has_lone_nak_spec(capture, described, message.block.start)
     }
 
     prove if message.is_repeat {

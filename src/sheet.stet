@@ -37,18 +37,18 @@ spec fn joined(cells: [Cell]) -> [u8] {
   joined(cells[..cells.size - 1]) + [','] + quoted(last.content())
 }
 
-pub spec fn line_of(cells: [Cell]) -> [u8] { joined(cells) + ['\n'] }
+pub spec fn format_line_spec(cells: [Cell]) -> [u8] { joined(cells) + ['\n'] }
 
 pub fn format_line(cells: [Cell]) -> List<u8> {
   proved require is_writable(cells)
-  claim result == line_of(cells)
+  claim result == format_line_spec(cells)
 
   var line = List<u8>()
   for index, cell in cells {
     if index > 0 { line.push(',') }
     match cell {
       :number(number) => line.extend("{number}")
-      :text(text) => add_text(edit line, text)
+      :text(text) => add_quoted(edit line, text)
     }
   }
 
@@ -56,7 +56,7 @@ pub fn format_line(cells: [Cell]) -> List<u8> {
   line
 }
 
-fn add_text(edit line: List<u8>, text: [u8]) {
+fn add_quoted(edit line: List<u8>, text: [u8]) {
   claim line == old line + quoted(text)
 
   if not text.has(',') and not text.has('"') {
@@ -76,7 +76,7 @@ fn add_text(edit line: List<u8>, text: [u8]) {
 // After any rows, a CSV reader finds one more in the line, with exactly these cells.
 pub proof fn line_reads_back(rows: [[[u8]]], cells: [Cell]) {
   require is_writable(cells)
-  claim after(at_cell_start(rows, []), line_of(cells))
+  claim after(at_cell_start(rows, []), format_line_spec(cells))
     == at_cell_start(rows + [cells.map(cell => cell.content())], [])
 
   cells_read_back(rows, cells)
