@@ -9,9 +9,13 @@ import ./parser { Malformed, Reading }
 import ./protocol { etx, stx }
 import ./repeats
 
-// A repeat has no identification line of its own, so its `meter` is that of the message before it.
-pub data Message { block: Block, meter: Identification?, is_repeat: Bool, outcome: Outcome }
-pub type Outcome = accepted(List<Reading>) | refused(Refusal)
+pub data Message { block: Block, outcome: Outcome }
+
+// Only a refused message can have come from no known meter.
+pub type Outcome = accepted(Origin, List<Reading>) | refused(Origin?, Refusal)
+
+// How a message's meter is known. A repeat takes just the text of the earlier message's line.
+pub type Origin = own_line(Identification) | repeat(line: [u8])
 
 pub type Refusal =
   | unverified(CheckFailure)
@@ -21,16 +25,35 @@ pub type Refusal =
 
 pub type CheckFailure = no_etx | no_check_character | mismatch(sent: u8, computed: u8)
 
-// The offset of the message's own identification line, or of STX if it has none.
-pub fn Message.start(self) -> Size {
-  if @is_repeat { @block.start } else { @meter?.start else @block.start }
+// The text of the meter's line.
+pub fn Origin.meter(self) -> [u8] {
+  match self {
+    :own_line(own) => own.line
+    :repeat(line) => line
+  }
 }
+
+pub fn Message.origin(self) -> Origin? {
+  match @outcome {
+    :accepted(origin, _) => origin
+    :refused(origin, _) => origin
+  }
+}
+
+pub fn Message.own_line(self) -> Identification? {
+  if @origin() is some(:own_line(own)) { own } else { none }
+}
+
+pub fn Message.is_repeat(self) -> Bool { @origin() is some(:repeat(_)) }
+
+// The offset of the message's own line, or of STX if it has none.
+pub fn Message.start(self) -> Size { @own_line()?.start else @block.start }
 
 // The offset after the check character, or where the message was cut off.
 pub fn Message.end(self) -> Int {
   match @outcome {
-    :refused(:unverified(:no_etx)) => @block.end
-    :refused(:unverified(:no_check_character)) => @block.end + 1
+    :refused(_, :unverified(:no_etx)) => @block.end
+    :refused(_, :unverified(:no_check_character)) => @block.end + 1
     else => @block.end + 2
   }
 }
@@ -38,12 +61,12 @@ pub fn Message.end(self) -> Int {
 pub fn decode(capture: [u8]) -> List<Message> {
   claim every message in result {
     framing.is_block(capture, message.block)
-      and is_faithful(capture, message.block, message.meter, message.outcome)
+      and is_faithful(capture, message.block, message.outcome)
   }
 
   // No readings come from a block that lacks its closing ! or its right check character.
   claim every message in result {
-    if message.outcome is :accepted(_) {
+    if message.outcome is :accepted(_, _) {
       passes_check(capture, message.block)
         and grammar.has_closing_mark(capture[message.block.start + 1..message.block.end])
     }
@@ -52,7 +75,7 @@ pub fn decode(capture: [u8]) -> List<Message> {
   claim every i, message in result { is_attributed(capture, result.get(i - 1), message) }
 
   claim every message in result {
-    if message.meter is some(meter) { parser.is_printable(meter.line) }
+    if message.origin() is some(origin) { parser.is_printable(origin.meter()) }
   }
 
   // No message is lost, whatever came before it, and none is given twice.
@@ -66,13 +89,13 @@ pub fn decode(capture: [u8]) -> List<Message> {
 
   // No byte is part of two messages, unless the first was cut off before its ETX.
   claim every i in 1..result.size {
-    result[i - 1].outcome is :refused(:unverified(:no_etx))
+    result[i - 1].outcome is :refused(_, :unverified(:no_etx))
       or result[i - 1].end() <= result[i].start()
   }
 
   // Between a repeat and the end of the message before it, there's only filler and the one NAK.
   claim every i in 1..result.size {
-    if result[i].is_repeat {
+    if result[i].is_repeat() {
       repeats.has_lone_nak_spec(capture, result[i - 1].end(), result[i].start())
     }
   }
@@ -82,54 +105,63 @@ pub fn decode(capture: [u8]) -> List<Message> {
   for index, block in blocks {
     invariant decoded.size == index and every i in 0..index { decoded[i].block == blocks[i] }
 
-    repeated = if decoded.last() is some(earlier) {
-      repeated_meter(capture, earlier, block)
+    origin: Origin? = if decoded.last() is some(earlier)
+        and repeated_line(capture, earlier, block) is some(line) {
+      :repeat(line)
     } else {
-      none
+      identification.find(capture[..block.start]).map(own => Origin.own_line(own))
     }
 
-    meter = repeated else identification.find(capture[..block.start])
-    outcome = decode_block(capture, block, meter)
-    decoded.push(Message { block, meter, is_repeat: repeated is not none, outcome })
+    decoded.push(Message { block, outcome: decode_block(capture, block, origin) })
   }
 
   decoded
 }
 
 // Returns the earlier message's line if the block is a repeat of it.
-fn repeated_meter(capture: [u8], earlier: Message, block: Block) -> Identification? {
+fn repeated_line(capture: [u8], earlier: Message, block: Block) -> [u8]? {
   require earlier.block.start < earlier.block.end and block.start < capture.size
-  claim result == if is_repeat_of(capture, earlier, block) { earlier.meter } else { none }
+  claim result == repeated_line_spec(capture, earlier, block)
 
   Block { start, end } = earlier.block
-  meter = try earlier.meter
+  line = (try earlier.origin()).meter()
   if capture.get(end) != etx or not repeats.has_lone_nak(capture, end + 2, block.start) {
     return none
   }
 
   // If a meter is cut off and the next one's STX is lost, their blocks run together. What's sent
   // again is then the second meter's block, which mustn't be shown under the first one's name.
-  if earlier.outcome is :refused(_)
-      and repeats.may_hold_other_meter(capture[start + 1..end], meter.line) {
+  if earlier.outcome is :refused(_, _)
+      and repeats.may_hold_other_meter(capture[start + 1..end], line) {
     return none
   }
 
-  meter
+  line
 }
 
-fn decode_block(capture: [u8], block: Block, meter: Identification?) -> Outcome {
+fn decode_block(capture: [u8], block: Block, origin: Origin?) -> Outcome {
   require block.start < block.end <= capture.size
-  claim is_faithful(capture, block, meter, result)
+  claim is_faithful(capture, block, result)
+  claim match result {
+    :accepted(kept, _) => origin == kept
+    :refused(kept, _) => origin == kept
+  }
 
-  if check_failure(capture, block) is some(failure) { return :refused(:unverified(failure)) }
-  if meter is none { return :refused(:no_identification) }
+  if check_failure(capture, block) is some(failure) {
+    return :refused(origin, :unverified(failure))
+  }
 
+  known = origin else return :refused(none, :no_identification)
   data = capture[block.start + 1..block.end]
-  readings = parser.parse(data) catch malformed { return :refused(:malformed(malformed)) }
+  readings = parser.parse(data) catch malformed { return :refused(known, :malformed(malformed)) }
 
   // Damage can put an ETX in the middle of a block, and the next byte may happen to pass for the
   // check character. Only the closing ! shows that the block is whole.
-  if parser.has_closing_mark(data) { :accepted(readings) } else { :refused(:no_closing_mark) }
+  if parser.has_closing_mark(data) {
+    :accepted(known, readings)
+  } else {
+    :refused(known, :no_closing_mark)
+  }
 }
 
 fn check_failure(capture: [u8], block: Block) -> CheckFailure? {

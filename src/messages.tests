@@ -12,14 +12,15 @@ fn second() -> List<u8> { readout(second_meter, second_data) }
 
 // The meter of each message that gave readings.
 fn accepted_meters(capture: [u8]) -> List<Text> {
-  decode(capture).filter(message => message.outcome is :accepted(_)).map(message => {
-    meter = message.meter else panic("a message was accepted with no identification")
-    meter.line.utf8_lossy()
+  decode(capture).filter_map(message => {
+    :accepted(origin, _) = message.outcome else return none
+    origin.meter().utf8_lossy()
   })
 }
 
 fn refusals(capture: [u8]) -> List<Refusal> {
-  decode(capture).filter_map(message => if message.outcome is :refused(why) { why } else { none })
+  decode(capture)
+    .filter_map(message => if message.outcome is :refused(_, why) { why } else { none })
 }
 
 // A readout with no closing !, and this check character.
@@ -36,7 +37,7 @@ fn is_ever_shown_after(opening: [u8]) -> Bool {
     capture = run_together(first()[..size], opening, second_data) + repeat_of(second_data)
 
     // By chance, the two may make one well-formed block that passes its check, as with C.3(/?!).
-    if decode(capture)[0].outcome is :accepted(_) { continue }
+    if decode(capture)[0].outcome is :accepted(_, _) { continue }
     if not accepted_meters(capture).is_empty() { return true }
   }
 
@@ -135,7 +136,7 @@ test "a control byte that's added to a block, or replaces a byte, never cuts a t
     // The reader may stop listening once it has what looks like a check character.
     damaged = concat([sent[..at], [control], sent[at + replaced..]])
     for message in decode(damaged) + decode(damaged[..at + 2]) {
-      if message.outcome is :accepted(readings) { expect readings.size == 4 }
+      if message.outcome is :accepted(_, readings) { expect readings.size == 4 }
     }
   }
 }

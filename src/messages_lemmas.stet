@@ -58,11 +58,11 @@ pub proof fn good_readout_is_never_lost(
   require not may_start_message(capture, close + 1)
 
   claim any message in decode(capture) {
-    message.outcome is :accepted(readings)
+    message.outcome is :accepted(origin, readings)
       and parser.are_readings_of(capture[open + 1..close], readings)
-      and message.meter is some(meter)
-      and meter.start == start
-      and meter.line == capture[start..end]
+      and origin is :own_line(own)
+      and own.start == start
+      and origin.meter() == capture[start..end]
   }
 
   prove identification.identifies(capture[..open], start, end)
@@ -75,7 +75,9 @@ pub proof fn own_line_is_kept(capture: [u8], open: Size, start: Size, end: Size)
   require open < capture.size and identification.identifies(capture[..open], start, end)
   claim every message in decode(capture) {
     if message.block.start == open {
-      not message.is_repeat and message.meter is some(meter) and meter.line == capture[start..end]
+      not message.is_repeat()
+        and message.origin() is some(origin)
+        and origin.meter() == capture[start..end]
     }
   }
 }
@@ -84,13 +86,13 @@ pub proof fn own_line_is_kept(capture: [u8], open: Size, start: Size, end: Size)
 pub proof fn request_rules_out_repeat(capture: [u8], index: Size, start: Size, end: Size) {
   spec decoded = decode(capture)
 
-  require index + 1 < decoded.size and decoded[index].outcome is :refused(_)
+  require index + 1 < decoded.size and decoded[index].outcome is :refused(_, _)
 
   spec data = capture[decoded[index].block.start + 1..decoded[index].block.end]
 
   require protocol.is_request(data, start, end)
 
-  claim not decoded[index + 1].is_repeat
+  claim not decoded[index + 1].is_repeat()
 }
 
 // However the first block's data and check character were damaged, a good block that's sent after
@@ -115,10 +117,9 @@ pub proof fn good_repeat_is_never_lost(
 
   claim any message in decode(capture) {
     message.block.start == open
-      and message.outcome is :accepted(readings)
+      and message.outcome is :accepted(origin, readings)
       and parser.are_readings_of(capture[open + 1..close], readings)
-      and message.meter is some(meter)
-      and meter.line == capture[start..end]
+      and origin.meter() == capture[start..end]
   }
 
   own_line_is_kept(capture, first.start, start, end)
@@ -146,7 +147,7 @@ pub proof fn changed_byte_is_caught(sent: [u8], capture: [u8], open: Size, close
   require every other in 0..sent.size { (capture[other] != sent[other]) == (other == at) }
 
   claim every message in decode(capture) {
-    if message.block.start == open and message.outcome is :accepted(_) {
+    if message.block.start == open and message.outcome is :accepted(_, _) {
       capture[at] == etx and every later in at..close { sent[later] != '(' }
     }
   }

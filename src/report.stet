@@ -49,15 +49,15 @@ pub fn describe(capture: [u8]) -> List<Item> {
     invariant every at in 0..described { is_accounted_for(capture, decoded, items, at) }
 
     // The gap before a repeat has only filler and its NAK.
-    prove if message.is_repeat {
+    prove if message.is_repeat() {
       repeats.has_lone_nak_spec(capture, described, message.block.start)
     }
 
-    prove if message.is_repeat {
+    prove if message.is_repeat() {
       every at in described..message.start() { is_expected(capture, decoded, at) }
     }
 
-    if not message.is_repeat {
+    if not message.is_repeat() {
       proof clean_gap(capture, decoded, index, described, message.start())
       if describe_gap(capture, described, message.start()) is some(item) { items.push(item) }
       if describe_noise(capture, message) is some(item) { items.push(item) }
@@ -96,15 +96,13 @@ fn describe_gap(capture: [u8], start: Int, end: Int) -> Item? {
 }
 
 fn describe_noise(capture: [u8], message: Message) -> Item? {
-  proved require not message.is_repeat and message.block.start <= capture.size
-  proved require if message.meter is some(meter) {
-    meter.start < meter.end() <= message.block.start
-  }
+  proved require message.block.start <= capture.size
+  proved require if message.own_line() is some(own) { own.start < own.end() <= message.block.start }
 
   claim (result is not none) == has_noise(capture, message)
   claim if result is some(item) { reports_noise(capture, item, message) }
 
-  line_end = (try message.meter).end()
+  line_end = (try message.own_line()).end()
   found = noise.measure(capture[line_end..message.block.start])
   if found.bytes == 0 { return none }
 
@@ -115,24 +113,22 @@ fn describe_noise(capture: [u8], message: Message) -> Item? {
 
 fn describe_message(number: Int, take message: Message) -> Item {
   proved require is_printable(message)
-  claim if message.outcome is :accepted(_) {
+  claim if message.outcome is :accepted(_, _) {
     shows(result, message)
   } else {
     reports_refusal(result, message)
   }
 
-  claim (result is :readout(_)) == (message.outcome is :accepted(_))
+  claim (result is :readout(_)) == (message.outcome is :accepted(_, _))
 
   var heading = "message {number} at byte {message.start()}"
-  if message.meter is some(meter) { heading.add(" from {meter.line.utf8_lossy()}") }
+  if message.origin() is some(origin) { heading.add(" from {origin.meter().utf8_lossy()}") }
 
   span = Span { start: message.start(), end: message.end() }
   match take message.outcome {
-    :accepted(readings) => {
-      meter = message.meter else panic("an accepted message has a meter")
-      :readout(Readout { number, heading, meter: meter.line, readings })
-    }
-    :refused(refusal) =>
+    :accepted(origin, readings) =>
+      :readout(Readout { number, heading, meter: origin.meter(), readings })
+    :refused(_, refusal) =>
       :problem(span, "{heading}: refused: {explain(refusal, message.block.start + 1)}")
   }
 }

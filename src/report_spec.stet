@@ -13,10 +13,8 @@ pub spec fn are_printable(items: [Item]) -> Bool {
 }
 
 spec fn is_printable(message: Message) -> Bool {
-  if message.outcome is :accepted(readings) {
-    message.meter is some(meter)
-      and parser.is_printable(meter.line)
-      and every reading in readings { reading.is_printable() }
+  if message.outcome is :accepted(origin, readings) {
+    parser.is_printable(origin.meter()) and every reading in readings { reading.is_printable() }
   }
 }
 
@@ -24,17 +22,16 @@ spec fn is_printable(message: Message) -> Bool {
 spec fn shows(item: Item, message: Message) -> Bool {
   opaque
   item is :readout(readout)
-    and message.outcome is :accepted(readings)
-    and message.meter is some(meter)
-    and readout.heading.bytes.ends_with(" from ".bytes + meter.line)
-    and readout.meter == meter.line
+    and message.outcome is :accepted(origin, readings)
+    and readout.heading.bytes.ends_with(" from ".bytes + origin.meter())
+    and readout.meter == origin.meter()
     and readout.readings == readings
 }
 
 // There's one readout for each accepted message, in order, and no other.
 spec fn are_readouts_of(items: [Item], decoded: [Message]) -> Bool {
   readouts = items.filter(item => item is :readout(_))
-  accepted = decoded.filter(message => message.outcome is :accepted(_))
+  accepted = decoded.filter(message => message.outcome is :accepted(_, _))
   readouts.size == accepted.size and every i in 0..readouts.size { shows(readouts[i], accepted[i]) }
 }
 
@@ -46,9 +43,8 @@ spec fn is_reported(items: [Item], at: Int) -> Bool {
 // the code, so that a slip in them can't hide a byte.
 spec fn is_in_accepted(decoded: [Message], at: Int) -> Bool {
   any message in decoded {
-    message.outcome is :accepted(_)
-      and message.meter is some(meter)
-      and (if message.is_repeat { message.block.start } else { meter.start }) <= at
+    message.outcome is :accepted(origin, _)
+      and (if origin is :own_line(own) { own.start } else { message.block.start }) <= at
       and at <= message.block.end + 1
   }
 }
@@ -56,7 +52,7 @@ spec fn is_in_accepted(decoded: [Message], at: Int) -> Bool {
 // The byte at `at` is a NAK, and only filler lies between it and a repeat's STX.
 spec fn is_nak_of_repeat(capture: [u8], decoded: [Message], at: Int) -> Bool {
   capture.get(at) == 0x15 and any message in decoded {
-    message.is_repeat and repeats.has_lone_nak_spec(capture, at, message.block.start)
+    message.is_repeat() and repeats.has_lone_nak_spec(capture, at, message.block.start)
   }
 }
 
@@ -72,7 +68,7 @@ spec fn is_accounted_for(capture: [u8], decoded: [Message], items: [Item], at: I
 }
 
 spec fn reports_refusal(item: Item, message: Message) -> Bool {
-  message.outcome is :refused(_)
+  message.outcome is :refused(_, _)
     and item is :problem(about, _)
     and about.start == message.start()
     and about.end == message.end()
@@ -80,7 +76,7 @@ spec fn reports_refusal(item: Item, message: Message) -> Bool {
 
 spec fn are_refusals_reported(items: [Item], decoded: [Message]) -> Bool {
   every message in decoded {
-    if message.outcome is :refused(_) {
+    if message.outcome is :refused(_, _) {
       any item in items { reports_refusal(item, message) }
     }
   }
@@ -88,12 +84,11 @@ spec fn are_refusals_reported(items: [Item], decoded: [Message]) -> Bool {
 
 // The byte at `at` is noise between the message's own line and its STX.
 spec fn is_noise_in(capture: [u8], message: Message, at: Int) -> Bool {
-  not message.is_repeat
-    and message.meter is some(meter)
-    and meter.start + meter.line.size <= at < message.block.start <= capture.size
+  message.own_line() is some(own)
+    and own.start + own.line.size <= at < message.block.start <= capture.size
     and noise.is_noise(
-      capture[meter.start + meter.line.size..message.block.start],
-      at - meter.start - meter.line.size,
+      capture[own.start + own.line.size..message.block.start],
+      at - own.start - own.line.size,
     )
 }
 
@@ -121,7 +116,7 @@ spec fn is_noise_reported(capture: [u8], items: [Item], decoded: [Message]) -> B
 spec fn is_clean(capture: [u8], decoded: [Message]) -> Bool {
   not decoded.is_empty()
     and (every message in decoded {
-      message.outcome is :accepted(_) and not has_noise(capture, message)
+      message.outcome is :accepted(_, _) and not has_noise(capture, message)
     })
     and every at in 0..capture.size { is_expected(capture, decoded, at) }
 }
@@ -135,7 +130,7 @@ spec fn is_quiet(capture: [u8], start: Int, end: Int) -> Bool {
 // In a clean capture, the gap before each message has only filler and whole requests.
 proof fn clean_gap(capture: [u8], decoded: [Message], index: Int, start: Int, end: Int) {
   require decoded == messages.decode(capture)
-  require 0 <= index <= decoded.size and (index == decoded.size or not decoded[index].is_repeat)
+  require 0 <= index <= decoded.size and (index == decoded.size or not decoded[index].is_repeat())
   require start == if index == 0 { 0 } else { decoded[index - 1].end() }
   require end == if index == decoded.size { capture.size } else { decoded[index].start() }
   claim if is_clean(capture, decoded) { is_quiet(capture, start, end) }
