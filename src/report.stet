@@ -16,21 +16,22 @@ pub data Readout { number: Int, heading: Text, meter: [u8], readings: List<Readi
 // The bytes of a capture from `start` up to `end`.
 pub data Span { start: Int, end: Int }
 
+// Lists the readouts and the problems in the order that the capture has them.
 pub fn describe(capture: [u8]) -> List<Item> {
-  claim are_readouts_of(result, messages.decode(capture))
+  spec decoded = messages.decode(capture)
+
+  claim are_readouts_of(result, decoded)
   claim are_printable(result)
-  claim are_refusals_reported(result, messages.decode(capture))
-  claim is_noise_reported(capture, result, messages.decode(capture))
+  claim are_refusals_reported(result, decoded)
+  claim is_noise_reported(capture, result, decoded)
 
   // No byte goes unmentioned, and nor does a capture that has no readout.
-  claim every at in 0..capture.size {
-    is_accounted_for(capture, messages.decode(capture), result, at)
-  }
+  claim every at in 0..capture.size { is_accounted_for(capture, decoded, result, at) }
 
   claim not result.is_empty()
 
   // There are no false alarms.
-  claim if is_clean(capture, messages.decode(capture)) {
+  claim if is_clean(capture, decoded) {
     every item in result { item is :readout(_) }
   }
 
@@ -38,38 +39,38 @@ pub fn describe(capture: [u8]) -> List<Item> {
   claim never panics
   claim terminates
 
-  var items = List<Item>(), described = 0
-  found = messages.decode(capture)
-  spec decoded = found
-  is_empty = found.is_empty()
-  for index, message in take found {
+  // The loop takes each message, so that its readings move into its item and aren't copied.
+  var items = List<Item>(), gap_start = 0
+  for index, message in take messages.decode(capture) {
     // Each gap starts where the message before it ended.
-    invariant described == if index == 0 { 0 } else { decoded[index - 1].end() }
+    invariant gap_start == if index == 0 { 0 } else { decoded[index - 1].end() }
     invariant are_readouts_of(items, decoded[..index])
-    invariant every at in 0..described { is_accounted_for(capture, decoded, items, at) }
+    invariant every at in 0..gap_start { is_accounted_for(capture, decoded, items, at) }
 
     // The gap before a repeat has only filler and its NAK.
     prove if message.is_repeat() {
-      repeats.has_lone_nak_spec(capture, described, message.block.start)
+      repeats.has_lone_nak_spec(capture, gap_start, message.block.start)
     }
 
     prove if message.is_repeat() {
-      every at in described..message.start() { is_expected(capture, decoded, at) }
+      every at in gap_start..message.start() { is_expected(capture, decoded, at) }
     }
 
     if not message.is_repeat() {
-      proof clean_gap(capture, decoded, index, described, message.start())
-      if describe_gap(capture, described, message.start()) is some(item) { items.push(item) }
+      proof clean_gap(capture, decoded, index, gap_start, message.start())
+      if describe_gap(capture, gap_start, message.start()) is some(item) { items.push(item) }
       if describe_noise(capture, message) is some(item) { items.push(item) }
     }
 
-    described = message.end()
+    gap_start = message.end()
     items.push(describe_message(index + 1, message))
   }
 
-  proof clean_gap(capture, decoded, decoded.size, described, capture.size)
-  if describe_gap(capture, described, capture.size) is some(item) { items.push(item) }
-  if is_empty {
+  proof clean_gap(capture, decoded, decoded.size, gap_start, capture.size)
+  if describe_gap(capture, gap_start, capture.size) is some(item) { items.push(item) }
+
+  // The last gap is the whole capture only if there was no message.
+  if gap_start == 0 {
     items.push(:problem(Span { start: 0, end: capture.size }, "no readout found"))
   }
 
