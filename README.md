@@ -125,7 +125,7 @@ a meter's line and of a block.
 - A message is accepted if it has a meter's line, a well-formed block with its closing `!`, ETX and
   the right check character, and is otherwise refused. There's one exception, which is refused: a
   check character of `/` that starts a request or the next meter's line.
-- A message with one byte of its block changed is refused, unless a byte after its last reading
+- A message with one byte of its block changed is refused, unless a byte after its closing `!`
   became ETX, which costs no reading. If a byte became STX, it's only tested that the rest of the
   block gives no table, and Limits has an exception.
 - Nothing that comes before a good readout can lose it, and the noise that's allowed before its STX

@@ -140,7 +140,7 @@ pub proof fn good_repeat_is_never_lost(
 }
 
 // A changed byte in a block gives no table, even if it looks like STX or ETX. The one exception is
-// an ETX after the last reading, which leaves the table as it was sent.
+// an ETX after the closing !, which leaves the table as it was sent.
 pub proof fn changed_byte_is_caught(sent: [u8], capture: [u8], open: Size, close: Size, at: Size) {
   require open < at < close < sent.size - 1 and is_good_block(sent, open, close)
   require capture.size == sent.size
@@ -148,7 +148,9 @@ pub proof fn changed_byte_is_caught(sent: [u8], capture: [u8], open: Size, close
 
   claim every message in decode(capture) {
     if message.block.start == open and message.outcome is :accepted(_, _) {
-      capture[at] == etx and every later in at..close { sent[later] != '(' }
+      capture[at] == etx
+        and grammar.has_closing_mark(sent[open + 1..at])
+        and every later in at..close { sent[later] != '(' }
     }
   }
 
