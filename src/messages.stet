@@ -100,8 +100,9 @@ pub fn decode(capture: [u8]) -> List<Message> {
     }
   }
 
-  var decoded = List<Message>()
   blocks = framing.find_blocks(capture)
+  var decoded = List<Message>()
+  decoded.reserve(blocks.size)
   for index, block in blocks {
     invariant decoded.size == index and every i in 0..index { decoded[i].block == blocks[i] }
 
