@@ -1,6 +1,6 @@
 // Finds the line with which a meter names itself, such as /ISK5MT174-0001.
 import ./noise
-import ./protocol { etx, filler, is_filler, nak, stx }
+import ./protocol { etx, filler, is_filler }
 
 const printable = ascii_set_where(c => c is ' '..='~')
 

@@ -2,8 +2,8 @@
 
 // A spec writes 0x15 in place of `nak` and 0x06 in place of `ack`, and spells out the code's sets
 // and limits too. If it shared a constant with the code, a slip in that would change both, and the
-// proof would still pass. The exceptions are `stx` and `etx`, which many specs use, so the tests
-// write those as numbers.
+// proof would still pass. The exceptions are `stx` and `etx`, which many specs use, so
+// samples.tests builds its captures from their numbers.
 pub const stx: u8 = 0x02
 pub const etx: u8 = 0x03
 const ack: u8 = 0x06
